@@ -1,0 +1,99 @@
+// Who is next to whom, and how much each neighbor counts.
+import math
+import ./problem { Problem }
+
+// Makes place `to` a neighbor of place `from`. A weight of 0 is the same as no link.
+pub data Link { from: Int, to: Int, weight: F64 = 1.0 }
+
+// With `average`, each place's weights are scaled to add up to 1 (row standardization).
+pub type Weighting = average | as_given
+
+internal data Neighbor { place: Size, share: F64 }
+
+// A neighbor's weight is its share of `total`. The shares add up to 1, so that arithmetic on them
+// is safe whatever units the weights came in.
+internal data Row { members: List<Neighbor>, total: F64 }
+
+// A checked neighbor relation, with a row for each place.
+pub type Neighbors { internal readonly rows: List<Row> }
+
+// Takes each link one way only, as for "follows" or "is downstream of".
+pub fn Neighbors.directed(
+  place_count: Size,
+  links: [Link],
+  weighting: Weighting = :average,
+) -> Neighbors fails Problem {
+  check_links(place_count, links)
+  Neighbors { rows: by_origin(place_count, links).map(own => row_of(own, weighting)) }
+}
+
+// Takes each link both ways, as for "shares a border with". A pair may be listed from both of its
+// ends if the two weights agree.
+pub fn Neighbors.mutual(
+  place_count: Size,
+  links: [Link],
+  weighting: Weighting = :average,
+) -> Neighbors fails Problem {
+  given = Set.of(links.map(link => (link.from, link.to, link.weight.bits())))
+  var both_ways = copy links
+  for link in links {
+    if not given.has((link.to, link.from, link.weight.bits())) {
+      both_ways.push(Link { from: link.to, to: link.from, weight: link.weight })
+    }
+  }
+
+  Neighbors.directed(place_count, both_ways, weighting)
+}
+
+pub fn Neighbors.place_count(self) -> Size { @rows.size }
+
+// A place is isolated if it has no neighbors, even if it's a neighbor of some other place.
+pub fn Neighbors.is_isolated(self, place: Size) -> Bool {
+  require place < @rows.size
+
+  @rows[place].members.is_empty()
+}
+
+// The weighted mean of the neighbors' values, or 0 if there are no neighbors.
+internal fn Row.mean_of(self, values: [F64]) -> F64 {
+  math.sum_of(@members, member => member.share * values[member.place])
+}
+
+fn check_links(place_count: Size, links: [Link]) fails Problem {
+  for index, link in links {
+    if not (0 <= link.from < place_count and 0 <= link.to < place_count) {
+      fail :unknown_place(index)
+    }
+
+    if not link.weight.is_finite() or link.weight < 0.0 { fail :bad_weight(index) }
+
+    // A place always looks like itself, which would pass for a likeness between neighbors.
+    if link.from == link.to and link.weight > 0.0 { fail :self_link(index) }
+  }
+}
+
+fn by_origin(place_count: Size, links: [Link]) -> List<List<Link>> {
+  var groups = List.filled(place_count, List<Link>())
+  for link in links {
+    if link.weight > 0.0 { groups[link.from].push(link) }
+  }
+
+  groups
+}
+
+fn row_of(links: [Link], weighting: Weighting) -> Row fails Problem {
+  // Sorting also keeps the order of the caller's links from changing any result.
+  sorted = links.sorted_by(link => link.to)
+  for at in 1..sorted.size {
+    // A repeat might be meant to add to the weight, or to replace it.
+    if sorted[at - 1].to == sorted[at].to { fail :repeated_link(sorted[at].from, sorted[at].to) }
+  }
+
+  total = math.sum_of(sorted, link => link.weight)
+  if not total.is_finite() { fail :overflow }
+
+  Row {
+    members: sorted.map(link => Neighbor { place: link.to, share: link.weight / total }),
+    total: if weighting is :average and not links.is_empty() { 1.0 } else { total },
+  }
+}

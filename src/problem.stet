@@ -1,0 +1,19 @@
+// Why the package refused its input. Places, links and predictors are numbered from 0.
+pub type Problem =
+  | unknown_place(Int)
+  | bad_weight(Int)
+  | self_link(Int)
+  | repeated_link(Int, Int)
+  | overflow
+
+pub Problem is Shown {
+  fn text(self) -> Text {
+    match self {
+      :unknown_place(link) => "link {link} names a place that doesn't exist"
+      :bad_weight(link) => "the weight of link {link} is negative or isn't finite"
+      :self_link(link) => "link {link} makes a place its own neighbor"
+      :repeated_link(from, to) => "place {from} is linked to place {to} more than once"
+      :overflow => "a total or a result is too large for a float, so use other units"
+    }
+  }
+}
