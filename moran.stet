@@ -2,6 +2,7 @@
 
 pub module
 
+import ./src/grid
 import ./src/neighbors
 import ./src/problem
 
@@ -10,3 +11,9 @@ pub type Problem = problem.Problem
 pub type Link = neighbors.Link
 pub type Weighting = neighbors.Weighting
 pub type Neighbors = neighbors.Neighbors
+pub type Contact = grid.Contact
+
+// Links each cell of a grid to those that it touches. A cell's number is row * columns + column.
+pub fn grid_links(rows: Size, columns: Size, contact: Contact = :sides) -> List<Link> {
+  grid.links(rows, columns, contact)
+}
