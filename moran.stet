@@ -2,8 +2,10 @@
 
 pub module
 
+import random { Rng }
 import ./src/grid
 import ./src/neighbors
+import ./src/overall
 import ./src/problem
 
 pub type Problem = problem.Problem
@@ -16,4 +18,17 @@ pub type Contact = grid.Contact
 // Links each cell of a grid to those that it touches. A cell's number is row * columns + column.
 pub fn grid_links(rows: Size, columns: Size, contact: Contact = :sides) -> List<Link> {
   grid.links(rows, columns, contact)
+}
+
+pub type Overall = overall.Overall
+pub type Reshuffles = overall.Reshuffles
+
+// Scores the whole map by Moran's I, and tests the score against reshuffles of the values.
+pub fn overall(
+  relation: Neighbors,
+  values: [F64],
+  edit rng: Rng,
+  reshuffles: Reshuffles = 9_999,
+) -> Overall fails Problem {
+  overall.measure(relation, values, rng.next(), reshuffles)
 }

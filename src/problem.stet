@@ -4,6 +4,10 @@ pub type Problem =
   | bad_weight(Int)
   | self_link(Int)
   | repeated_link(Int, Int)
+  | no_links
+  | wrong_value_count
+  | bad_value(Int)
+  | no_variation
   | overflow
 
 pub Problem is Shown {
@@ -13,6 +17,10 @@ pub Problem is Shown {
       :bad_weight(link) => "the weight of link {link} is negative or isn't finite"
       :self_link(link) => "link {link} makes a place its own neighbor"
       :repeated_link(from, to) => "place {from} is linked to place {to} more than once"
+      :no_links => "no place has a neighbor"
+      :wrong_value_count => "there has to be exactly one value for each place"
+      :bad_value(place) => "the value of place {place} isn't finite"
+      :no_variation => "no two places have different values"
       :overflow => "a total or a result is too large for a float, so use other units"
     }
   }

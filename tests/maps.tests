@@ -1,0 +1,66 @@
+// Maps for the other tests, each with its weights as a plain matrix.
+import moran { Link, Neighbors, Weighting }
+import random { Rng }
+
+pub type Matrix = List<List<F64>>
+
+pub data Sample { neighbors: Neighbors, weights: Matrix }
+
+pub fn grid(side: Size, contact: moran.Contact = :sides) -> Neighbors {
+  Neighbors.mutual(side * side, moran.grid_links(side, side, contact))
+}
+
+// One-way links of uneven weights. Place 0 always has a neighbor, and the others may not.
+pub fn random_map(size: Size, density: F64, weighting: Weighting, edit rng: Rng) -> Sample {
+  var links = List<Link>()
+  for from in 0..size {
+    for to in 0..size {
+      if (from, to) == (0, 1) or (from != to and rng.chance(density)) {
+        links.push(Link { from, to, weight: F64(rng.between(1, 4)) })
+      }
+    }
+  }
+
+  rng.shuffle(edit links)
+  sample_of(size, links, weighting)
+}
+
+pub fn sample_of(size: Size, links: [Link], weighting: Weighting) -> Sample {
+  var weights = List.filled(size, List.filled(size, 0.0))
+  for link in links { weights[link.from][link.to] = link.weight }
+  for edit row in weights {
+    total = sum_over(size, to => row[to])
+    if weighting is :average and total > 0.0 { row = row.map(weight => weight / total) }
+  }
+
+  Sample { neighbors: Neighbors.directed(size, links, weighting), weights }
+}
+
+pub fn noise(size: Size, edit rng: Rng) -> List<F64> { List.filled_by(size, _ => rng.normal()) }
+
+pub fn sum_over(size: Size, term: fn(Int) -> F64) -> F64 {
+  var total = 0.0
+  for index in 0..size { total += term(index) }
+  total
+}
+
+pub fn deviations(values: [F64]) -> List<F64> {
+  mean = sum_over(values.size, i => values[i]) / F64(values.size)
+  values.map(value => value - mean)
+}
+
+// Every order of the values.
+pub fn arrangements(values: [F64]) -> Matrix {
+  if values.is_empty() { return [List<F64>()] }
+
+  var all = Matrix()
+  for rest in arrangements(values[1..]) {
+    for at in 0..=rest.size {
+      var order = copy rest
+      order.insert(at, values[0])
+      all.push(order)
+    }
+  }
+
+  all
+}
