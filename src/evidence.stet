@@ -1,0 +1,64 @@
+// One place's local Moran's I, and its p-value from reshuffles.
+//
+// The p-value is Besag and Clifford's (1991). It counts how many reshuffles it takes to match the
+// real neighborhood a set number of times. An ordinary place gets there quickly, which leaves the
+// work for the places that need a very small p-value.
+import math
+import random { Rng }
+import ./deck { Deck }
+import ./neighbors { Row }
+import ./values { tie }
+
+pub data Evidence {
+  // How many standard deviations the place's value is above the map's mean.
+  deviation: F64,
+  // The same for the weighted mean of its neighbors.
+  neighbors_deviation: F64,
+  // Local Moran's I.
+  score: F64,
+  // Two-sided, and not yet corrected. If the reshuffling stopped before there were enough matches,
+  // this is an upper bound.
+  p_value: F64 = 1.0,
+  reshuffles: Size = 0,
+  // The reshuffles that took the neighbors' mean at least as far in the same direction.
+  matches: Size = 0,
+}
+
+// Returns the evidence before any reshuffle, or none for an isolated place.
+internal fn observe(place: Size, row: Row, standard: [F64]) -> Evidence? {
+  if row.members.is_empty() { return none }
+  deviation = standard[place]
+  neighbors_deviation = row.mean_of(standard)
+  Evidence { deviation, neighbors_deviation, score: deviation * neighbors_deviation * row.total }
+}
+
+// Whether more reshuffles would leave the p-value as it is. A place or a neighborhood that's right
+// at the mean is neither high nor low, so it keeps a p-value of 1.
+internal fn Evidence.is_complete(self, enough_matches: Size) -> Bool {
+  @matches >= enough_matches or @deviation.abs() <= tie or @neighbors_deviation.abs() <= tie
+}
+
+internal fn Evidence.record(edit self, reshuffled_mean: F64, enough_matches: Size) {
+  excess = (reshuffled_mean - @neighbors_deviation) * @neighbors_deviation.sign()
+  @reshuffles += 1
+  if excess >= -tie { @matches += 1 }
+
+  // This supposes that every reshuffle from here on would match, so it's safe to stop at any time.
+  fewest_needed = F64(@reshuffles - @matches) + F64(enough_matches)
+  @p_value = min(1.0, 2.0 * F64(enough_matches) / fewest_needed)
+}
+
+// The mean of a place's neighbors after one reshuffle. `hand` is scratch space.
+internal fn reshuffled_mean(
+  place: Size,
+  row: Row,
+  standard: [F64],
+  edit deck: Deck,
+  edit hand: [Size],
+  edit rng: Rng,
+) -> F64 {
+  claim not hand.has(place)
+
+  deck.deal(place, edit hand, edit rng)
+  math.sum_of_pairs(row.members, hand, (member, source) => member.share * standard[source])
+}
