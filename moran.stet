@@ -3,7 +3,10 @@
 pub module
 
 import random { Rng }
+import ./src/correction
+import ./src/evidence
 import ./src/grid
+import ./src/local
 import ./src/neighbors
 import ./src/overall
 import ./src/problem
@@ -31,4 +34,25 @@ pub fn overall(
   reshuffles: Reshuffles = 9_999,
 ) -> Overall fails Problem {
   overall.measure(relation, values, rng.next(), reshuffles)
+}
+
+pub type Local = local.Local
+pub type LocalOptions = local.LocalOptions
+pub type Place = local.Place
+pub type Label = local.Label
+pub type Evidence = evidence.Evidence
+pub type Correction = correction.Correction
+pub type Level = correction.Level
+
+// Labels each place by comparing its neighbors with reshuffles of every value but its own.
+pub fn local(
+  relation: Neighbors,
+  values: [F64],
+  edit rng: Rng,
+  options: LocalOptions = LocalOptions {},
+) -> Local fails Problem {
+  claim succeeds == (values.size == relation.place_count() and values.all(x => x.is_finite()))
+  claim if succeeds { result.covers(relation) and result.is_earned(options) }
+
+  local.label_places(relation, values, edit rng, options)
 }

@@ -1,0 +1,188 @@
+// Labels every place as a hot spot, a cold spot, a local exception or none of those.
+import random { Rng }
+import ./correction { Correction, Level, is_corrected }
+import ./deck { Deck }
+import ./evidence { Evidence, observe, reshuffled_mean }
+import ./neighbors { Neighbors }
+import ./overall { Reshuffles }
+import ./problem { Problem }
+import ./values { check, standardize }
+
+// This doesn't depend on the number of cores, so that the results don't either.
+const batch_count = 64
+
+pub type Label = hot_spot | cold_spot | high_among_low | low_among_high | not_significant | isolated
+
+pub data LocalOptions {
+  level: Level = 0.05,
+  correction: Correction = :false_discovery_rate,
+  // A place's p-value is complete after this many matches. Its relative error is about one over
+  // the square root of this.
+  enough_matches: Reshuffles = 50,
+  // A place that's short of matches gets this many reshuffles, and more if its label is in doubt.
+  reshuffles: Reshuffles = 10_000,
+}
+
+// An isolated place has no evidence.
+pub data Place { label: Label, evidence: Evidence? }
+
+pub data Local {
+  places: List<Place>,
+  // The numbers of the places that have no neighbors, in order.
+  isolated: List<Size>,
+  // The level after the correction. A place is declared if its p-value is no more than this.
+  cutoff: F64,
+}
+
+// The numbers of the places that have this label, in order.
+pub fn Local.labeled(self, label: Label) -> List<Size> { numbers_labeled(@places, label) }
+
+pub fn label_places(
+  neighbors: Neighbors,
+  values: [F64],
+  edit rng: Rng,
+  options: LocalOptions,
+) -> Local fails Problem {
+  claim fails
+    == (values.size != neighbors.place_count() or values.any(value => not value.is_finite()))
+  claim if succeeds { result.covers(neighbors) and result.is_earned(options) }
+
+  check(values, neighbors.place_count())
+  standard = standardize(values)
+  var all = List.filled_by(values.size, place => observe(place, neighbors.rows[place], standard))
+
+  // No fixed number of reshuffles gives p-values small enough for a large map. So keep doubling it
+  // for the places in doubt, whose p-values fall until they're complete or they pass.
+  var limit = options.reshuffles, cutoff = 0.0
+  loop {
+    invariant all.size == neighbors.place_count()
+    invariant every place in 0..all.size { (all[place] is none) == neighbors.is_isolated(place) }
+
+    round = Round { seed: rng.next(), limit, cutoff, enough_matches: options.enough_matches }
+    reshuffle_all(edit all, neighbors, standard, round)
+    found = judge(all, options)
+    cutoff = found.cutoff
+    if not all.any(one => one is some(seen) and is_in_doubt(seen, cutoff, options.enough_matches)) {
+      return found
+    }
+
+    limit *= 2
+  }
+}
+
+data Round { seed: u64, limit: Size, cutoff: F64, enough_matches: Size }
+
+fn is_in_doubt(seen: Evidence, cutoff: F64, enough_matches: Size) -> Bool {
+  seen.p_value > cutoff and not seen.is_complete(enough_matches)
+}
+
+fn reshuffle_all(edit all: [Evidence?], neighbors: Neighbors, standard: [F64], round: Round) {
+  claim every place in 0..all.size { (all[place] is none) == ((old all)[place] is none) }
+
+  all.parallel_chunks(all.size / batch_count + 1, (start, edit batch) => {
+    reshuffle_batch(edit batch, start, neighbors, standard, round)
+  })
+}
+
+fn reshuffle_batch(
+  edit batch: [Evidence?],
+  start: Int,
+  neighbors: Neighbors,
+  standard: [F64],
+  round: Round,
+) {
+  claim every at in 0..batch.size { (batch[at] is none) == ((old batch)[at] is none) }
+
+  var rng = random.stream(round.seed, start), deck = Deck(standard.size)
+  for at in 0..batch.size {
+    edit seen = batch[at] else continue
+    if not is_in_doubt(seen, round.cutoff, round.enough_matches) { continue }
+
+    place = start + at
+    row = neighbors.rows[place]
+    var hand = List<Size>.filled(row.members.size, 0)
+    while seen.reshuffles < round.limit and not seen.is_complete(round.enough_matches) {
+      mean = reshuffled_mean(place, row, standard, edit deck, edit hand, edit rng)
+      seen.record(mean, round.enough_matches)
+    }
+  }
+}
+
+fn judge(all: [Evidence?], options: LocalOptions) -> Local {
+  claim result.is_earned(options)
+
+  cutoff = correction.cutoff(p_values(all), options.level, options.correction)
+  places = all.map(one => Place { label: label_of(one, cutoff), evidence: one })
+  prove identical(places.map(place => place.evidence), all)
+  Local { isolated: numbers_labeled(places, :isolated), places, cutoff }
+}
+
+fn p_values(all: [Evidence?]) -> List<F64> { all.filter_map(one => one?.p_value) }
+
+fn label_of(one: Evidence?, cutoff: F64) -> Label {
+  seen = one else return :isolated
+  if seen.p_value <= cutoff {
+    quadrant(side_of(seen.deviation), side_of(seen.neighbors_deviation))
+  } else {
+    :not_significant
+  }
+}
+
+type Side = high | low | middle
+
+fn side_of(deviation: F64) -> Side {
+  if deviation > 0.0 { :high } else if deviation < 0.0 { :low } else { :middle }
+}
+
+table quadrant(own: Side, next_door: Side) -> Label {
+  :high | :high => :hot_spot
+  :low  | :low  => :cold_spot
+  :high | :low  => :high_among_low
+  :low  | :high => :low_among_high
+  _     | _     => :not_significant
+}
+
+fn numbers_labeled(places: [Place], label: Label) -> List<Size> {
+  claim every number: Size {
+    result.has(number) == (number < places.size and places[number].label == label)
+  }
+
+  var numbers = List<Size>()
+  for at, place in places {
+    invariant every number: Size {
+      numbers.has(number) == (number < at and places[number].label == label)
+    }
+
+    if place.label == label { numbers.push(at) }
+  }
+
+  numbers
+}
+
+// Every place has one label, and just those without neighbors are labeled and listed as isolated.
+pub spec fn Local.covers(self, neighbors: Neighbors) -> Bool {
+  @places.size == neighbors.place_count()
+    and @isolated.all(number => number < @places.size)
+    and every number in 0..@places.size {
+      (@places[number].label is :isolated) == neighbors.is_isolated(number)
+        and @isolated.has(number) == neighbors.is_isolated(number)
+    }
+}
+
+// The cutoff is corrected for all the places that were tested, and each label has met it.
+pub spec fn Local.is_earned(self, options: LocalOptions) -> Bool {
+  tested = @places.map(place => place.evidence).filter_map(one => one?.p_value)
+  is_corrected(@cutoff, tested, options.level, options.correction)
+    and every place in @places { place.fits_evidence(@cutoff) }
+}
+
+pub spec fn Place.fits_evidence(self, cutoff: F64) -> Bool {
+  seen = @evidence else return @label is :isolated
+  passes = seen.p_value <= cutoff
+  (own, next_door) = (seen.deviation, seen.neighbors_deviation)
+  @label is not :isolated
+    and (@label is :hot_spot) == (passes and own > 0.0 and next_door > 0.0)
+    and (@label is :cold_spot) == (passes and own < 0.0 and next_door < 0.0)
+    and (@label is :high_among_low) == (passes and own > 0.0 and next_door < 0.0)
+    and (@label is :low_among_high) == (passes and own < 0.0 and next_door > 0.0)
+}
