@@ -1,0 +1,76 @@
+// Whether the local p-values and labels mean what they say.
+import moran { Correction, Link, LocalOptions, Neighbors }
+import random
+import ./maps { sum_over }
+
+test "a p-value is that of trying every arrangement which leaves the place's value alone" {
+  var rng = random.new(each(0..3))
+  sample = maps.random_map(6, 0.5, :average, edit rng)
+  values = [0.1, 0.1, 0.2, 0.3, 0.9, 1.7]
+  options = LocalOptions { enough_matches: 2_500, reshuffles: 1_000_000 }
+  local = moran.local(sample.neighbors, values, edit rng, options)
+
+  z = maps.deviations(values)
+  all = maps.arrangements(z)
+  for i, weights in sample.weights {
+    seen = local.places[i].evidence else continue
+    lag = sum_over(6, j => weights[j] * z[j])
+    lags =
+      all.filter(order => order[i] == z[i]).map(order => sum_over(6, j => weights[j] * order[j]))
+    as_far = lags.count(other => if lag > 0.0 { other > lag - 1e-9 } else { other < lag + 1e-9 })
+    exact = min(1.0, 2.0 * F64(as_far) / F64(lags.size))
+
+    // That's four standard errors.
+    expect seen.p_value.is_near(exact, 0.08 * exact)
+  }
+}
+
+test "pure noise seldom has a spot, though nearly every such map would without the correction" {
+  set_time_limit(120s)
+  var rng = random.new(1), corrected = 0, uncorrected = 0
+  options = LocalOptions { correction: each(Correction.all), enough_matches: 5, reshuffles: 100 }
+  neighbors = maps.grid(8)
+  for _ in 0..300 {
+    values = maps.noise(64, edit rng)
+    local = moran.local(neighbors, values, edit rng, options)
+    corrected += Int(local.labeled(:not_significant).size < 64)
+    uncorrected += Int(local.places.any(place => place.evidence is some(e) and e.p_value <= 0.05))
+  }
+
+  // A rate of 5% gives 15 maps, with a standard deviation of 3.8.
+  expect 4 <= corrected <= 26
+  expect uncorrected > 250
+}
+
+test "the same neighborhood is a hot spot when it's tested alone, and not as one of thirty" {
+  // Place 0's neighbors have the highest two values, which has a two-sided chance of 1 in 203.
+  values = List.filled_by(30, place => if place < 3 { 1.0 } else { 0.0 })
+  var rng = random.new(1), links: List<Link> = [Link { from: 0, to: 1 }, Link { from: 0, to: 2 }]
+  options = LocalOptions { correction: each(Correction.all) }
+  alone = moran.local(Neighbors.directed(30, links), values, edit rng, options)
+  expect alone.cutoff == 0.05 and alone.labeled(:hot_spot) == [0]
+
+  for from in 1..30 { links.push(Link { from, to: 0 }) }
+  among_many = moran.local(Neighbors.directed(30, links), values, edit rng, options)
+  expect among_many.cutoff.is_near(0.05 / 30.0, 1e-15) and among_many.labeled(:hot_spot).is_empty()
+}
+
+test "a lone hot spot gets as many reshuffles as the correction calls for" {
+  values = List.filled_by(500, place => if place < 7 { 1.0 } else { 0.0 })
+
+  // Place 0 is next to the six other ones. Every other place is next to a zero, which is ordinary.
+  links = List.filled_by(6, at => Link { from: 0, to: at + 1 })
+    + List.filled_by(499, at => Link { from: at + 1, to: if at < 250 { 400 } else { 100 } })
+
+  var rng = random.new(1)
+  options = LocalOptions { correction: each(Correction.all), reshuffles: 99, enough_matches: 10 }
+  local = moran.local(Neighbors.directed(500, links), values, edit rng, options)
+  expect local.labeled(:hot_spot) == [0] and local.labeled(:not_significant).size == 499
+}
+
+test "the highest neighborhood isn't a cold spot just because one giant drags the mean above it" {
+  var rng = random.new(1), values = List.filled_by(200, place => if place < 4 { 1.0 } else { 0.0 })
+  values[199] = 1e6
+  neighbors = Neighbors.directed(200, List.filled_by(3, at => Link { from: 0, to: at + 1 }))
+  expect moran.local(neighbors, values, edit rng).places[0].label == :not_significant
+}
