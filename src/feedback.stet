@@ -1,0 +1,125 @@
+// How influence echoes around the map. If W is the matrix of weights, and each place follows its
+// neighbors by an amount `influence`, then all of it comes from the matrix I - influence * W.
+//
+// That's factored exactly, as a sparse LU. It needs no pivoting while the echoes fade, which is
+// while the influence is nearer to 0 than one over W's largest eigenvalue.
+import ./elimination { Plan }
+import ./jet { Jet }
+import ./neighbors { Neighbors }
+import ./problem { Problem }
+
+// The entry below the diagonal in a step's column, and its mirror image in the step's row.
+data Entries { lower: Jet = Jet(0), upper: Jet = Jet(0) }
+
+// A link between a step and a later one. It has a weight on one side of the diagonal.
+data Weight { later_step: Size, lower: F64 = 0.0, upper: F64 = 0.0 }
+
+// Where a step appears in an earlier step's list of later ones.
+data Mention { step: Size, at: Size }
+
+pub type Feedback {
+  // W is the caller's weights divided by this, so that its heaviest row adds up to 1.
+  pub readonly weight_unit: F64,
+  plan: Plan,
+  weights: List<List<Weight>>,
+  mentions: List<List<Mention>>,
+}
+
+pub type Factors { pivots: List<Jet>, entries: List<List<Entries>> }
+
+pub fn Feedback.new(neighbors: Neighbors) -> Feedback fails Problem {
+  var weight_unit = 0.0
+  for row in neighbors.rows { weight_unit = max(weight_unit, row.total) }
+  if weight_unit == 0.0 { fail :no_links }
+
+  plan = elimination.plan(neighbors)
+  var weights = List.filled(plan.later.size, List<Weight>())
+  for place, row in neighbors.rows {
+    for member in row.members {
+      (from, to) = (plan.step_of[place], plan.step_of[member.place])
+      weight = member.share * (row.total / weight_unit)
+      if from < to {
+        weights[from].push(Weight { later_step: to, upper: weight })
+      } else {
+        weights[to].push(Weight { later_step: from, lower: weight })
+      }
+    }
+  }
+
+  var mentions = List.filled(plan.later.size, List<Mention>())
+  for step, others in plan.later {
+    for at, other in others { mentions[other].push(Mention { step, at }) }
+  }
+
+  Feedback { weight_unit, plan, weights, mentions }
+}
+
+// Returns none if the echoes wouldn't fade.
+pub fn Feedback.factor(self, influence: F64) -> Factors? {
+  // The pivots only show that for a positive influence, and it's certain between -1 and 1.
+  if influence <= -1.0 and @eliminate(-influence) is none { return none }
+  @eliminate(influence)
+}
+
+fn Feedback.eliminate(self, influence: F64) -> Factors? {
+  rate = Jet.variable(influence)
+  var pivots = List<Jet>(), entries = List<List<Entries>>()
+  var pending = List.filled(@weights.size, Entries {})
+  for step, later in @plan.later {
+    for other in later { pending[other] = Entries {} }
+    for weight in @weights[step] {
+      pending[weight.later_step].lower -= rate * weight.lower
+      pending[weight.later_step].upper -= rate * weight.upper
+    }
+
+    var pivot = Jet(1)
+    for Mention { step: earlier, at } in @mentions[step] {
+      crossing = entries[earlier][at]
+      pivot -= crossing.lower * crossing.upper
+      subtract(edit pending, @plan.later[earlier][at + 1..], entries[earlier][at + 1..], crossing)
+    }
+
+    if not (pivot.value > 0.0) { return none }
+    pivots.push(pivot)
+    entries.push(later.map(other => Entries {
+      ..pending[other],
+      lower: pending[other].lower / pivot,
+    }))
+  }
+
+  Factors { pivots, entries }
+}
+
+// Nearly all of a fit's time is spent here.
+fn subtract(edit pending: [Entries], steps: [Size], entries: [Entries], crossing: Entries) {
+  require steps.size == entries.size
+
+  for at, step in steps {
+    edit target = pending[step]
+    target.lower -= crossing.upper * entries[at].lower
+    target.upper -= crossing.lower * entries[at].upper
+  }
+}
+
+pub fn Factors.log_determinant(self) -> Jet { jet.sum(@pivots.map(pivot => pivot.ln())) }
+
+// Pushes each place by the given amount, and returns the sum of all that results, echoes included.
+pub fn Feedback.total_response(self, factors: Factors, pushes: [F64]) -> Jet {
+  var response = List.filled(pushes.size, Jet(0))
+  for place, push in pushes { response[@plan.step_of[place]] = Jet(push) }
+  for step, later in @plan.later {
+    for at, other in later {
+      response[other] -= factors.entries[step][at].lower * response[step]
+    }
+  }
+
+  for step, later in reverse @plan.later {
+    for at, other in later {
+      response[step] -= factors.entries[step][at].upper * response[other]
+    }
+
+    response[step] /= factors.pivots[step]
+  }
+
+  jet.sum(response)
+}

@@ -1,0 +1,34 @@
+// A number together with its first two derivatives with respect to one variable. Running a
+// calculation on these gives its derivatives, with none of the error of finite differences.
+
+pub data Jet { value: F64, slope: F64 = 0.0, curvature: F64 = 0.0 }
+
+pub Jet is vector (value as real)
+
+pub fn Jet.variable(value: F64) -> Jet { Jet { value, slope: 1.0 } }
+
+pub fn Jet.times(self, other: Jet) -> Jet {
+  Jet {
+    value: @value * other.value,
+    slope: @slope * other.value + @value * other.slope,
+    curvature: @curvature * other.value + 2.0 * @slope * other.slope + @value * other.curvature,
+  }
+}
+
+pub fn Jet.over(self, other: Jet) -> Jet {
+  value = @value / other.value
+  slope = (@slope - value * other.slope) / other.value
+  curvature = (@curvature - 2.0 * slope * other.slope - value * other.curvature) / other.value
+  Jet { value, slope, curvature }
+}
+
+pub fn Jet.ln(self) -> Jet {
+  slope = @slope / @value
+  Jet { value: @value.ln(), slope, curvature: @curvature / @value - slope * slope }
+}
+
+pub fn sum(terms: [Jet]) -> Jet {
+  var total = Jet(0)
+  for term in terms { total += term }
+  total
+}
