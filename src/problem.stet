@@ -8,6 +8,7 @@ pub type Problem =
   | wrong_value_count
   | bad_value(Int)
   | no_variation
+  | runaway_influence
   | overflow
 
 pub Problem is Shown {
@@ -21,6 +22,7 @@ pub Problem is Shown {
       :wrong_value_count => "there has to be exactly one value for each place"
       :bad_value(place) => "the value of place {place} isn't finite"
       :no_variation => "no two places have different values"
+      :runaway_influence => "the best fit has an influence so strong that its echoes never fade"
       :overflow => "a total or a result is too large for a float, so use other units"
     }
   }

@@ -1,0 +1,45 @@
+import random
+import ./neighbors { Link, Neighbors }
+
+fn one_way_ring(size: Size) -> Feedback {
+  Feedback(Neighbors.directed(size, List.filled_by(size, from => Link {
+    from,
+    to: (from + 1) % size,
+  })))
+}
+
+fn ring_likelihood(misfit: Misfit, influence: F64) -> F64 {
+  squares = misfit.least + misfit.growth * (influence - misfit.least_at).powi(2)
+  (1.0 - influence.powi(misfit.place_count)).ln() - F64(misfit.place_count) / 2.0 * squares.ln()
+}
+
+test "the search agrees with trying every thousandth" (seed: u32) {
+  var rng = random.new(seed)
+  misfit = Misfit {
+    place_count: rng.between(2, 7),
+    least: (2.0 * rng.normal()).exp(),
+    least_at: rng.normal(),
+    growth: 1.0,
+  }
+
+  tries = List.filled_by(2_001, at => F64(at - 1_000) / 1_000.0)
+  best = tries.max_by(influence => ring_likelihood(misfit, influence)) else panic("it isn't empty")
+  peak = maximize(one_way_ring(misfit.place_count), misfit) catch problem {
+    expect problem == :runaway_influence and best == -1.0
+    return
+  }
+
+  expect ring_likelihood(misfit, peak.influence) >= ring_likelihood(misfit, best) - 1e-12
+}
+
+test "a peak isn't the answer if the likelihood is higher at the edge" {
+  misfit = Misfit { place_count: 3, least: 4.0, least_at: 0.2, growth: 1.0 }
+  expect rises_at(one_way_ring(3), misfit, 0.0)
+  expect maximize(one_way_ring(3), misfit) fails :runaway_influence
+}
+
+test "a very sharp peak is found, even beside the edge" {
+  least_at = each(-0.3, 0.0, 0.999_999)
+  misfit = Misfit { place_count: 100, least: each(1e-22, 1e-16), least_at, growth: 1.0 }
+  expect maximize(one_way_ring(100), misfit).influence.is_near(least_at, 1e-11)
+}
