@@ -10,6 +10,7 @@ import ./src/local
 import ./src/neighbors
 import ./src/overall
 import ./src/problem
+import ./src/regression
 
 pub type Problem = problem.Problem
 
@@ -55,4 +56,16 @@ pub fn local(
   claim if succeeds { result.covers(relation) and result.is_earned(options) }
 
   local.label_places(relation, values, edit rng, options)
+}
+
+pub type Fit = regression.Fit
+pub type Model = regression.Model
+pub type Effects = regression.Effects
+pub type Estimate = regression.Estimate
+
+// Fits a regression in which neighbors influence one another. Each predictor is a list with a
+// number for every place. An intercept is added for you.
+pub fn fit(relation: Neighbors, values: [F64], predictors: [List<F64>], model: Model = :lag) -> Fit
+    fails Problem {
+  regression.fit(relation, values, predictors, model)
 }

@@ -12,6 +12,8 @@ pub data Solution { coefficients: List<F64>, residuals: List<F64> }
 
 pub fn Basis.new() -> Basis { Basis { axes: [], coordinates: [] } }
 
+pub fn Basis.size(self) -> Size { @axes.size }
+
 // Adds a column, or returns false if it's a mix of those that are already there.
 pub fn Basis.add(edit self, column: [F64]) -> Bool {
   (along, rest) = @project(column)

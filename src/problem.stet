@@ -9,6 +9,11 @@ pub type Problem =
   | bad_value(Int)
   | no_variation
   | runaway_influence
+  | bad_predictor(Int)
+  | too_few_places(Int)
+  | redundant_predictor(Int)
+  | redundant_neighbors
+  | no_noise
   | overflow
 
 pub Problem is Shown {
@@ -23,6 +28,11 @@ pub Problem is Shown {
       :bad_value(place) => "the value of place {place} isn't finite"
       :no_variation => "no two places have different values"
       :runaway_influence => "the best fit has an influence so strong that its echoes never fade"
+      :bad_predictor(index) => "predictor {index} needs exactly one finite number for each place"
+      :too_few_places(needed) => "this model needs at least {needed} places"
+      :redundant_predictor(index) => "predictor {index} or its lag adds nothing to those before it"
+      :redundant_neighbors => "the predictors already give the neighbors' values exactly"
+      :no_noise => "the model fits the values exactly, so no fit is the most likely"
       :overflow => "a total or a result is too large for a float, so use other units"
     }
   }

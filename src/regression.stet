@@ -1,0 +1,206 @@
+// Regression with spillover, by maximum likelihood. With W as the matrix of weights, the model is
+//
+//     values = influence * W values + intercept + X coefficients + W X neighbor_coefficients + noise
+//
+// The work is done on scaled columns and weights, and each result is put back in the caller's
+// units.
+import math
+import ./feedback { Feedback }
+import ./jet { Jet }
+import ./least_squares { Basis, is_negligible }
+import ./likelihood { Misfit, Peak }
+import ./neighbors { Neighbors }
+import ./problem { Problem }
+import ./values { are_all_equal, check, scale }
+
+// In the spatial `lag` model, a place's value depends on its own predictors and its neighbors'
+// values. In the spatial `durbin` model, it depends on its neighbors' predictors too.
+pub type Model = lag | durbin
+
+pub data Estimate { value: F64, standard_error: F64 }
+
+// The two-sided chance of an estimate this far from 0 if the truth were 0, for a large map.
+pub fn Estimate.p_value(self) -> F64 {
+  if @value == 0.0 { 1.0 } else { ((@value / @standard_error).abs() / F64(2).sqrt()).erfc() }
+}
+
+// What one predictor does.
+pub data Effects {
+  coefficient: Estimate,
+  // Only the Durbin model has this.
+  neighbor_coefficient: Estimate?,
+}
+
+pub data Fit {
+  // How much a place follows its neighbors' values, which is usually called rho.
+  influence: Estimate,
+  intercept: Estimate,
+  // One for each predictor, in order.
+  effects: List<Effects>,
+  residuals: List<F64>,
+  // The standard deviation of the noise.
+  noise: F64,
+  log_likelihood: F64,
+}
+
+pub fn fit(neighbors: Neighbors, values: [F64], predictors: [List<F64>], model: Model) -> Fit
+    fails Problem {
+  check_data(neighbors.place_count(), values, predictors, model)
+  feedback = Feedback(neighbors)
+  outcome = scale(values)
+  design = Design(neighbors, feedback.weight_unit, predictors, model)
+  solved = solve(
+    design.basis,
+    feedback,
+    outcome.items,
+    lag(neighbors, feedback.weight_unit, outcome.items),
+  )
+
+  influence = Estimate { value: solved.peak.influence, standard_error: solved.influence_error() }
+  Fit {
+    influence: influence.in_units(0, feedback.weight_unit),
+    intercept: solved.estimate([(intercept_column, Jet(1))]).in_units(outcome.exponent),
+    effects: design.predictors.map(columns => {
+      solved.effects(columns, outcome.exponent - columns.exponent, feedback.weight_unit)
+    }),
+    residuals: solved.residuals.map(residual => unscale(residual, outcome.exponent)),
+    noise: unscale(solved.noise, outcome.exponent),
+    log_likelihood: solved.peak.log_likelihood.value
+      - F64(values.size) * F64(outcome.exponent) * F64(2).ln(),
+  }
+}
+
+fn check_data(place_count: Size, values: [F64], predictors: [List<F64>], model: Model)
+    fails Problem {
+  check(values, place_count)
+  for index, predictor in predictors {
+    if predictor.size != place_count or not predictor.all(x => x.is_finite()) {
+      fail :bad_predictor(index)
+    }
+  }
+
+  // The intercept, the influence and the noise take a place each.
+  needed = 3 + predictors.size * if model is :durbin { 2 } else { 1 }
+  if place_count < needed { fail :too_few_places(needed) }
+  if are_all_equal(values) { fail :no_variation }
+}
+
+// Multiplies a column by W.
+fn lag(neighbors: Neighbors, weight_unit: F64, column: [F64]) -> List<F64> {
+  neighbors.rows.map(row => row.total / weight_unit * row.mean_of(column))
+}
+
+const intercept_column = 0
+
+// Where a predictor and its lag are among the columns, and how it was scaled.
+data Columns { own: Size, neighbors: Size?, exponent: Int }
+
+type Design { basis: Basis, predictors: List<Columns> }
+
+fn Design.new(
+  neighbors: Neighbors,
+  weight_unit: F64,
+  predictors: [List<F64>],
+  model: Model,
+) -> Design fails Problem {
+  var basis = Basis(), found = List<Columns>()
+  if not basis.add(List.filled(neighbors.place_count(), 1.0)) { panic("there are no places") }
+
+  for index, predictor in predictors {
+    scaled = scale(predictor)
+    var columns = Columns { own: basis.size(), neighbors: none, exponent: scaled.exponent }
+    if not basis.add(scaled.items) { fail :redundant_predictor(index) }
+    if model is :durbin {
+      columns.neighbors = basis.size()
+      if not basis.add(lag(neighbors, weight_unit, scaled.items)) {
+        fail :redundant_predictor(index)
+      }
+    }
+
+    found.push(columns)
+  }
+
+  Design { basis, predictors: found }
+}
+
+type Solved {
+  basis: Basis,
+  peak: Peak,
+  // Each one's slope says how it would change with the influence.
+  coefficients: List<Jet>,
+  residuals: List<F64>,
+  noise: F64,
+}
+
+// For any influence, the best coefficients are those of `outcome - influence * lagged`. That's
+// linear in the influence, so two ordinary regressions cover them all.
+fn solve(take basis: Basis, feedback: Feedback, outcome: [F64], lagged: [F64]) -> Solved
+    fails Problem {
+  own = basis.solve(outcome)
+  next_door = basis.solve(lagged)
+  if is_negligible(next_door.residuals, lagged) { fail :redundant_neighbors }
+
+  growth = math.dot(next_door.residuals, next_door.residuals)
+  least_at = math.dot(own.residuals, next_door.residuals) / growth
+  closest = minus_multiple(own.residuals, least_at, next_door.residuals)
+  if is_negligible(closest, outcome) { fail :no_noise }
+
+  misfit = Misfit { place_count: outcome.size, least: math.dot(closest, closest), least_at, growth }
+  peak = likelihood.maximize(feedback, misfit)
+  influence = Jet.variable(peak.influence)
+  Solved {
+    coefficients: List.filled_by(
+      basis.size(),
+      k => own.coefficients[k] - influence * next_door.coefficients[k],
+    ),
+    residuals: minus_multiple(own.residuals, peak.influence, next_door.residuals),
+    noise: misfit.noise_variance(peak.influence).value.sqrt(),
+    basis,
+    peak,
+  }
+}
+
+fn minus_multiple(column: [F64], amount: F64, other: [F64]) -> List<F64> {
+  List.filled_by(column.size, place => column[place] - amount * other[place])
+}
+
+fn Solved.influence_error(self) -> F64 { (-1.0 / @peak.log_likelihood.curvature).sqrt() }
+
+// Estimates a sum of some columns' coefficients, each times a factor that may depend on the
+// influence. By the delta method, its error has two independent parts: the noise at a known
+// influence, and the doubt about the influence.
+fn Solved.estimate(self, terms: [(Size, Jet)]) -> Estimate {
+  var sum = Jet(0), weights = List.filled(@coefficients.size, 0.0)
+  for (column, factor) in terms {
+    sum += factor * @coefficients[column]
+    weights[column] = factor.value
+  }
+
+  from_noise = @noise * @basis.variance(weights).sqrt()
+  Estimate { value: sum.value, standard_error: from_noise.hypot(sum.slope * @influence_error()) }
+}
+
+fn Solved.effects(self, columns: Columns, exponent: Int, weight_unit: F64) -> Effects
+    fails Problem {
+  Effects {
+    coefficient: @estimate([(columns.own, Jet(1))]).in_units(exponent),
+    neighbor_coefficient: columns.neighbors.map(column => {
+      @estimate([(column, Jet(1))]).in_units(exponent, weight_unit)
+    }),
+  }
+}
+
+// Multiplies by 2 to the power of `exponent`, and divides by `divisor`.
+fn Estimate.in_units(self, exponent: Int, divisor: F64 = 1.0) -> Estimate fails Problem {
+  (fraction, divisor_exponent) = divisor.frexp()
+  Estimate {
+    value: unscale(@value / fraction, exponent - divisor_exponent),
+    standard_error: unscale(@standard_error / fraction, exponent - divisor_exponent),
+  }
+}
+
+fn unscale(number: F64, exponent: Int) -> F64 fails Problem {
+  unscaled = number.ldexp(exponent)
+  if not unscaled.is_finite() { fail :overflow }
+  unscaled
+}

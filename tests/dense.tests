@@ -1,0 +1,71 @@
+// The regression as the textbooks write it, with full matrices. It shares no code with the package.
+import math { tau }
+import ./maps { Matrix, sum_over }
+
+pub fn times(matrix: Matrix, column: [F64]) -> List<F64> {
+  matrix.map(row => sum_over(row.size, j => row[j] * column[j]))
+}
+
+// I - influence * W.
+pub fn feedback(weights: Matrix, influence: F64) -> Matrix {
+  List.filled_by(weights.size, i => {
+    List.filled_by(weights.size, j => F64(Int(i == j)) - influence * weights[i][j])
+  })
+}
+
+// Returns the inverse and the logarithm of the determinant's size, by Gauss-Jordan elimination.
+pub fn invert(matrix: Matrix) -> (Matrix, F64) {
+  n = matrix.size
+  var rows = List.filled_by(n, i => matrix[i] + List.filled_by(n, j => F64(Int(i == j))))
+  var log_determinant = 0.0
+  for k in 0..n {
+    largest = rows[k..].find_max_by(row => row[k].abs()) else panic("a row is left")
+    rows.swap(k, k + largest)
+    pivot = rows[k][k]
+    log_determinant += pivot.abs().ln()
+    rows[k] = rows[k].map(entry => entry / pivot)
+    for i in 0..n {
+      amount = if i == k { 0.0 } else { rows[i][k] }
+      for j in 0..2 * n { rows[i][j] -= amount * rows[k][j] }
+    }
+  }
+
+  (rows.map(row => copy row[n..]), log_determinant)
+}
+
+// The parameters are the influence, the noise's deviation, and a coefficient for each column.
+pub data Plain { weights: Matrix, values: List<F64>, columns: Matrix }
+
+pub fn Plain.residuals(self, parameters: [F64]) -> List<F64> {
+  own_part = times(feedback(@weights, parameters[0]), @values)
+  List.filled_by(@values.size, i => {
+    own_part[i] - sum_over(@columns.size, k => @columns[k][i] * parameters[2 + k])
+  })
+}
+
+pub fn Plain.log_likelihood(self, parameters: [F64]) -> F64 {
+  variance = parameters[1] * parameters[1]
+  residuals = @residuals(parameters)
+  invert(feedback(@weights, parameters[0])).1
+    - sum_over(residuals.size, i => (tau * variance).ln() + residuals[i].powi(2) / variance) / 2.0
+}
+
+// The inverse of the observed information.
+pub fn Plain.covariance(self, parameters: [F64]) -> Matrix {
+  information = List.filled_by(parameters.size, i => {
+    gradient(parameters, near => -derivative(near, i, nearer => @log_likelihood(nearer)))
+  })
+
+  invert(information).0
+}
+
+pub fn gradient(point: [F64], f: fn([F64]) -> F64) -> List<F64> {
+  List.filled_by(point.size, axis => derivative(point, axis, f))
+}
+
+fn derivative(point: [F64], axis: Int, f: fn([F64]) -> F64) -> F64 {
+  var above = copy point, below = copy point
+  above[axis] += 3e-5
+  below[axis] -= 3e-5
+  (f(above) - f(below)) / 6e-5
+}

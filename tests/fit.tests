@@ -1,0 +1,155 @@
+import moran { Estimate, Fit, Link, Model, Neighbors, Weighting }
+import random { Rng }
+import ./dense { Plain }
+import ./maps { Matrix }
+
+// A small map with one-way links, and values that come from the model with two predictors.
+data Case { neighbors: Neighbors, predictors: Matrix, plain: Plain }
+
+fn random_case(seed: Int, weighting: Weighting, model: Model) -> Case {
+  var rng = random.new(seed)
+  sample = maps.random_map(16, 0.15, weighting, edit rng)
+  predictors: Matrix = [maps.noise(16, edit rng), maps.noise(16, edit rng)]
+  influence = (rng.float() - 0.4) * if weighting is :average { 1.0 } else { 0.1 }
+  pushes =
+    List.filled_by(16, i => 1.0 + 2.0 * predictors[0][i] - predictors[1][i] + 0.3 * rng.normal())
+  values = dense.times(dense.invert(dense.feedback(sample.weights, influence)).0, pushes)
+  columns = columns_of(sample.weights, predictors, model)
+  Case {
+    neighbors: sample.neighbors,
+    predictors,
+    plain: Plain { weights: sample.weights, values, columns },
+  }
+}
+
+fn columns_of(weights: Matrix, predictors: Matrix, model: Model) -> Matrix {
+  var columns: Matrix = [List.filled(weights.size, 1.0)]
+  for predictor in predictors {
+    columns.push(predictor)
+    if model is :durbin { columns.push(dense.times(weights, predictor)) }
+  }
+
+  columns
+}
+
+// The fit's estimates in the plain version's order. The noise has no standard error.
+fn estimates_of(fit: Fit) -> List<Estimate> {
+  var all: List<Estimate> = [
+    fit.influence,
+    Estimate { value: fit.noise, standard_error: 0.0 },
+    fit.intercept,
+  ]
+  for effects in fit.effects {
+    all.push(effects.coefficient)
+    if effects.neighbor_coefficient is some(estimate) { all.push(estimate) }
+  }
+
+  all
+}
+
+test "the fit is a peak of the textbook's likelihood, whose curvature gives its errors" {
+  model = each(Model.all)
+  Case { neighbors, predictors, plain } = random_case(each(0..5), each(Weighting.all), model)
+  fit = moran.fit(neighbors, plain.values, predictors, model)
+  estimates = estimates_of(fit)
+  parameters = estimates.map(estimate => estimate.value)
+
+  expect fit.log_likelihood.is_near(plain.log_likelihood(parameters), 1e-9)
+  expect dense.gradient(parameters, near => plain.log_likelihood(near)).all(x => x.abs() < 1e-4)
+  for place, residual in plain.residuals(parameters) {
+    expect fit.residuals[place].is_near(residual, 1e-10)
+  }
+
+  covariance = plain.covariance(parameters)
+  for k, estimate in estimates {
+    if k != 1 {
+      expect (estimate.standard_error / covariance[k][k].sqrt()).is_near(1.0, 1e-4)
+    }
+  }
+}
+
+// Draws values from the lag model on a grid, by letting the echoes die away.
+fn grid_values(side: Size, influence: F64, predictor: [F64], edit rng: Rng) -> List<F64> {
+  links = moran.grid_links(side, side)
+  var degrees = List.filled(predictor.size, 0.0)
+  for link in links { degrees[link.from] += 1.0 }
+
+  pushes = predictor.map(x => 1.0 + 2.0 * x + rng.normal())
+  var values = copy pushes
+  for _ in 0..30 {
+    var next = copy pushes
+    for link in links {
+      next[link.from] += influence * values[link.to] / degrees[link.from]
+    }
+
+    values = next
+  }
+
+  values
+}
+
+test "the truth is within two standard errors about 95 times in 100" {
+  set_time_limit(120s)
+  var rng = random.new(1), influence_covered = 0, coefficient_covered = 0
+  influence = each(-0.5, 0.6)
+  for _ in 0..200 {
+    predictor = maps.noise(100, edit rng)
+    fit = moran.fit(maps.grid(10), grid_values(10, influence, predictor, edit rng), [predictor])
+    influence_covered += Int(
+      fit.influence.value.is_near(influence, 2.0 * fit.influence.standard_error)
+    )
+    coefficient = fit.effects[0].coefficient
+    coefficient_covered += Int(coefficient.value.is_near(2.0, 2.0 * coefficient.standard_error))
+  }
+
+  expect 181 <= influence_covered <= 198 and 181 <= coefficient_covered <= 198
+}
+
+test "the units of the values, the predictors and the weights don't matter" {
+  var rng = random.new(1)
+  predictor = maps.noise(25, edit rng)
+  values = grid_values(5, 0.4, predictor, edit rng)
+  links = moran.grid_links(5, 5)
+  usual = moran.fit(Neighbors.mutual(25, links, :as_given), values, [predictor])
+
+  unit = each(1e-200, 1e200)
+  neighbors = Neighbors.mutual(25, links.map(link => Link { ..link, weight: unit }), :as_given)
+  odd = moran.fit(neighbors, values.map(y => y * unit), [predictor.map(x => x * unit)])
+  expect (odd.influence.value * unit).is_near(usual.influence.value, 1e-9)
+  expect odd.effects[0].coefficient.value.is_near(usual.effects[0].coefficient.value, 1e-9)
+  expect (odd.noise / unit).is_near(usual.noise, 1e-9)
+}
+
+test "a model needs no predictors" {
+  var rng = random.new(1)
+  fit = moran.fit(maps.grid(20), grid_values(20, 0.6, List.filled(400, 0.0), edit rng), [])
+  expect fit.effects.is_empty() and fit.influence.value.is_near(0.6, 0.15)
+}
+
+test "a model that has no answer is refused" {
+  var rng = random.new(1)
+  (x, y) = (maps.noise(9, edit rng), maps.noise(9, edit rng))
+  grid = maps.grid(3)
+  expect moran.fit(grid, y, [x]) succeeds
+  expect moran.fit(grid, y[1..], [x]) fails :wrong_value_count
+  expect moran.fit(grid, y[1..] + [F64.nan()], [x]) fails :bad_value(8)
+  expect moran.fit(grid, y, [x, x[1..] + [F64.nan()]]) fails :bad_predictor(1)
+  expect moran.fit(grid, y, [x + x]) fails :bad_predictor(0)
+  expect moran.fit(grid, y, [x, x, x, x], :durbin) fails :too_few_places(11)
+  expect moran.fit(grid, [2.0; 9], [x]) fails :no_variation
+  expect moran.fit(Neighbors.mutual(9, []), y, [x]) fails :no_links
+  expect moran.fit(grid, y, [List.filled(9, 1.0)]) fails :redundant_predictor(0)
+  expect moran.fit(grid, y, [x, x.map(v => 3.0 - v)]) fails :redundant_predictor(1)
+  expect moran.fit(grid, x.map(v => 3.0 - v), [x]) fails :no_noise
+  expect moran.fit(grid, y.map(v => v * 1e200), [x.map(v => v * 1e-200)]) fails :overflow
+
+  weights = maps.sample_of(9, moran.grid_links(3, 3), :average).weights
+  expect moran.fit(grid, y, [dense.times(weights, y)]) fails :redundant_neighbors
+  expect moran.fit(grid, y, [dense.times(weights, x), x], :durbin) fails :redundant_predictor(1)
+
+  stripes = List.filled_by(36, cell => F64(cell % 2) + 0.01 * rng.normal())
+  expect moran.fit(maps.grid(6, :sides_and_corners), stripes, []) fails :runaway_influence
+}
+
+expect Estimate { value: -3.92, standard_error: 2.0 }.p_value().is_near(0.05, 1e-5)
+expect Estimate { value: 0.0, standard_error: 0.0 }.p_value() == 1.0
