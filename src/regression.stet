@@ -5,7 +5,7 @@
 // The work is done on scaled columns and weights, and each result is put back in the caller's
 // units.
 import math
-import ./feedback { Feedback }
+import ./feedback { Factors, Feedback }
 import ./jet { Jet }
 import ./least_squares { Basis, is_negligible }
 import ./likelihood { Misfit, Peak }
@@ -24,8 +24,13 @@ pub fn Estimate.p_value(self) -> F64 {
   if @value == 0.0 { 1.0 } else { ((@value / @standard_error).abs() / F64(2).sqrt()).erfc() }
 }
 
-// What one predictor does.
+// What raising one predictor by 1 at one place does, on average over the places (LeSage and Pace).
 pub data Effects {
+  // The change in that place's own value, including the echo from its neighbors.
+  direct: Estimate,
+  // The sum of the changes at all the other places.
+  spillover: Estimate,
+  total: Estimate,
   coefficient: Estimate,
   // Only the Durbin model has this.
   neighbor_coefficient: Estimate?,
@@ -56,12 +61,13 @@ pub fn fit(neighbors: Neighbors, values: [F64], predictors: [List<F64>], model: 
     lag(neighbors, feedback.weight_unit, outcome.items),
   )
 
+  echo = Echo(neighbors, feedback, solved.peak.factors)
   influence = Estimate { value: solved.peak.influence, standard_error: solved.influence_error() }
   Fit {
     influence: influence.in_units(0, feedback.weight_unit),
     intercept: solved.estimate([(intercept_column, Jet(1))]).in_units(outcome.exponent),
     effects: design.predictors.map(columns => {
-      solved.effects(columns, outcome.exponent - columns.exponent, feedback.weight_unit)
+      solved.effects(columns, echo, outcome.exponent - columns.exponent, feedback.weight_unit)
     }),
     residuals: solved.residuals.map(residual => unscale(residual, outcome.exponent)),
     noise: unscale(solved.noise, outcome.exponent),
@@ -180,9 +186,37 @@ fn Solved.estimate(self, terms: [(Size, Jet)]) -> Estimate {
   Estimate { value: sum.value, standard_error: from_noise.hypot(sum.slope * @influence_error()) }
 }
 
-fn Solved.effects(self, columns: Columns, exponent: Int, weight_unit: F64) -> Effects
+// The mean diagonal entry and the mean row sum of the matrix G, which is W times the inverse of
+// I - influence * W.
+data Echo { at_home: Jet, everywhere: Jet }
+
+fn Echo.new(neighbors: Neighbors, feedback: Feedback, factors: Factors) -> Echo {
+  // G's trace is minus the slope of the log determinant. No estimate needs its curvature.
+  log_determinant = factors.log_determinant()
+  diagonal = Jet { value: -log_determinant.slope, slope: -log_determinant.curvature }
+
+  row_sums = neighbors.rows.map(row => row.total / feedback.weight_unit)
+  count = F64(row_sums.size)
+  Echo { at_home: diagonal / count, everywhere: feedback.total_response(factors, row_sums) / count }
+}
+
+// A predictor's effects are the matrix coefficient * (I + influence * G) + neighbor_coefficient *
+// G. This estimates a part of it, from the same parts of I and of G.
+fn Solved.effect(self, columns: Columns, identity: F64, echo: Jet) -> Estimate {
+  own = (columns.own, identity + Jet.variable(@peak.influence) * echo)
+  if columns.neighbors is some(column) {
+    @estimate([own, (column, echo)])
+  } else {
+    @estimate([own])
+  }
+}
+
+fn Solved.effects(self, columns: Columns, echo: Echo, exponent: Int, weight_unit: F64) -> Effects
     fails Problem {
   Effects {
+    direct: @effect(columns, 1.0, echo.at_home).in_units(exponent),
+    spillover: @effect(columns, 0.0, echo.everywhere - echo.at_home).in_units(exponent),
+    total: @effect(columns, 1.0, echo.everywhere).in_units(exponent),
     coefficient: @estimate([(columns.own, Jet(1))]).in_units(exponent),
     neighbor_coefficient: columns.neighbors.map(column => {
       @estimate([(column, Jet(1))]).in_units(exponent, weight_unit)

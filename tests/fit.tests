@@ -1,7 +1,7 @@
 import moran { Estimate, Fit, Link, Model, Neighbors, Weighting }
 import random { Rng }
 import ./dense { Plain }
-import ./maps { Matrix }
+import ./maps { Matrix, sum_over }
 
 // A small map with one-way links, and values that come from the model with two predictors.
 data Case { neighbors: Neighbors, predictors: Matrix, plain: Plain }
@@ -66,6 +66,61 @@ test "the fit is a peak of the textbook's likelihood, whose curvature gives its 
       expect (estimate.standard_error / covariance[k][k].sqrt()).is_near(1.0, 1e-4)
     }
   }
+}
+
+// Raises a predictor by 1 at each place in turn. Returns the mean change in what the model predicts
+// at that place, at all the others, and everywhere.
+fn Case.experiment(self, model: Model, predictor: Size, parameters: [F64]) -> [F64; 3] {
+  weights = @plain.weights
+  n = weights.size
+  (echoes, _) = dense.invert(dense.feedback(weights, parameters[0]))
+  before = predict(echoes, columns_of(weights, @predictors, model), parameters)
+  var changes = [0.0; 3]
+  for place in 0..n {
+    var raised = copy @predictors
+    raised[predictor][place] += 1.0
+    for other, value in predict(echoes, columns_of(weights, raised, model), parameters) {
+      change = (value - before[other]) / F64(n)
+      changes[if other == place { 0 } else { 1 }] += change
+      changes[2] += change
+    }
+  }
+
+  changes
+}
+
+fn predict(echoes: Matrix, columns: Matrix, parameters: [F64]) -> List<F64> {
+  pushes = List.filled_by(echoes.size, i => {
+    sum_over(columns.size, k => columns[k][i] * parameters[2 + k])
+  })
+
+  dense.times(echoes, pushes)
+}
+
+test "the effects are what happens in the fitted model when a predictor is raised" {
+  model = each(Model.all)
+  case = random_case(each(0..5), each(Weighting.all), model)
+  fit = moran.fit(case.neighbors, case.plain.values, case.predictors, model)
+  parameters = estimates_of(fit).map(estimate => estimate.value)
+  covariance = case.plain.covariance(parameters)
+
+  for predictor, effects in fit.effects {
+    for kind, estimate in [effects.direct, effects.spillover, effects.total] {
+      expect estimate.value.is_near(case.experiment(model, predictor, parameters)[kind], 1e-10)
+
+      slopes = dense.gradient(parameters, near => case.experiment(model, predictor, near)[kind])
+      spread = dense.times(covariance, slopes)
+      variance = sum_over(slopes.size, k => slopes[k] * spread[k])
+      expect (estimate.standard_error / variance.sqrt()).is_near(1.0, 1e-4)
+    }
+  }
+}
+
+test "where influence can't come back, as down a river, it may be more than 1" {
+  var rng = random.new(1), values = maps.noise(200, edit rng)
+  for place in 0..100 { values[place] += 30.0 * values[place + 100] }
+  links = List.filled_by(100, from => Link { from, to: from + 100 })
+  expect moran.fit(Neighbors.directed(200, links), values, []).influence.value.is_near(30.0, 0.4)
 }
 
 // Draws values from the lag model on a grid, by letting the echoes die away.
