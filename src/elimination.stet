@@ -1,5 +1,5 @@
 // Plans a sparse Gaussian elimination. Eliminating a place joins all of its neighbors to each
-// other, so taking the place with the fewest first (minimum degree) keeps the factors small.
+// other, so taking the place that adds the fewest joins first keeps the factors small.
 import ./neighbors { Neighbors }
 
 pub data Plan {
@@ -11,7 +11,7 @@ pub data Plan {
 
 pub fn plan(neighbors: Neighbors) -> Plan {
   var remaining = Remaining(neighbors)
-  while remaining.least_joined() is some(place) { remaining.eliminate(place) }
+  while remaining.cheapest() is some(place) { remaining.eliminate(place) }
 
   var step_of = List<Size>.filled(neighbors.place_count(), 0)
   for step, place in remaining.order { step_of[place] = step }
@@ -25,7 +25,9 @@ type Remaining {
   joined: List<List<Size>>,
   is_eliminated: List<Bool>,
   order: List<Size> = [],
-  // Pairs of a degree and a place. Those that are out of date are skipped as they come up.
+  // About how many entries each place would add to those lists, if it went next.
+  new_joins: List<Int>,
+  // Pairs of that number and a place. Those that are out of date are skipped as they come up.
   queue: Heap<(Int, Int)>,
   // Scratch space, which is all false between calls.
   is_marked: List<Bool>,
@@ -47,8 +49,10 @@ fn Remaining.new(neighbors: Neighbors) -> Remaining {
     others.dedup()
   }
 
+  new_joins = joined.map(others => estimate_joins(others.size, 0, 1))
   Remaining {
-    queue: Heap.of(List.filled_by(count, place => (joined[place].size, place)), is_before),
+    queue: Heap.of(List.filled_by(count, place => (new_joins[place], place)), is_before),
+    new_joins,
     joined,
     is_eliminated: List.filled(count, false),
     is_marked: List.filled(count, false),
@@ -57,9 +61,9 @@ fn Remaining.new(neighbors: Neighbors) -> Remaining {
 
 fn is_before(a: (Int, Int), b: (Int, Int)) -> Bool { a < b }
 
-fn Remaining.least_joined(edit self) -> Size? {
-  while @queue.pop(is_before) is some((degree, place)) {
-    if not @is_eliminated[place] and @joined[place].size == degree { return place }
+fn Remaining.cheapest(edit self) -> Size? {
+  while @queue.pop(is_before) is some((joins, place)) {
+    if not @is_eliminated[place] and @new_joins[place] == joins { return place }
   }
 
   none
@@ -81,9 +85,27 @@ fn Remaining.eliminate(edit self, place: Size) {
     @order.push(member)
   }
 
+  @join_all(border)
+}
+
+// Joins each of these places to all the others. None of them is joined to another yet.
+fn Remaining.join_all(edit self, border: [Size]) {
+  // Twins have the same joins. Mistaking two places for twins only makes the order a little worse.
+  fingerprints = border.map(member => @joined[member].sum(other => Int(other)))
+  var twins = Map<Int, Int>()
+  for fingerprint in fingerprints { twins.increment(fingerprint) }
+
   for at, member in border {
+    twin_count = twins.get(fingerprints[at]) else panic("every fingerprint was counted")
+    @new_joins[member] = estimate_joins(@joined[member].size, border.size - twin_count, twin_count)
+    @queue.push((@new_joins[member], member), is_before)
     @joined[member].extend(border[..at])
     @joined[member].extend(border[at + 1..])
-    @queue.push((@joined[member].size, member), is_before)
   }
+}
+
+// Rothberg and Eisenstat's approximate mean fill. A set of twins is eliminated together, and shares
+// the cost. Its neighbors `inside` the latest border are already joined to each other.
+fn estimate_joins(outside: Int, inside: Int, twin_count: Int) -> Int {
+  outside * (outside + 2 * inside) / twin_count
 }
