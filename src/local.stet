@@ -70,6 +70,7 @@ pub fn label_places(
   }
 }
 
+// `cutoff` is the previous round's, or 0 in the first. P-values only fall, so it only rises.
 data Round { seed: u64, limit: Size, cutoff: F64, enough_matches: Size }
 
 fn is_in_doubt(seen: Evidence, cutoff: F64, enough_matches: Size) -> Bool {
@@ -96,12 +97,10 @@ fn reshuffle_batch(
   var rng = random.stream(round.seed, start), deck = Deck(standard.size)
   for at in 0..batch.size {
     edit seen = batch[at] else continue
-    if not is_in_doubt(seen, round.cutoff, round.enough_matches) { continue }
-
     place = start + at
     row = neighbors.rows[place]
     var hand = List<Size>.filled(row.members.size, 0)
-    while seen.reshuffles < round.limit and not seen.is_complete(round.enough_matches) {
+    while seen.reshuffles < round.limit and is_in_doubt(seen, round.cutoff, round.enough_matches) {
       mean = reshuffled_mean(place, row, standard, edit deck, edit hand, edit rng)
       seen.record(mean, round.enough_matches)
     }

@@ -74,3 +74,17 @@ test "the highest neighborhood isn't a cold spot just because one giant drags th
   neighbors = Neighbors.directed(200, List.filled_by(3, at => Link { from: 0, to: at + 1 }))
   expect moran.local(neighbors, values, edit rng).places[0].label == :not_significant
 }
+
+test "skewed counts on a one-way network seldom have a spot either" {
+  set_time_limit(120s)
+  var rng = random.new(1), with_spots = 0
+  options = LocalOptions { enough_matches: 5, reshuffles: 100 }
+  for _ in 0..300 {
+    sample = maps.random_map(60, 0.05, :average, edit rng)
+    counts = maps.noise(60, edit rng).map(x => (1.5 * x + 1.0).exp().floor())
+    local = moran.local(sample.neighbors, counts, edit rng, options)
+    with_spots += Int(local.labeled(:not_significant).size + local.isolated.size < 60)
+  }
+
+  expect with_spots <= 26
+}
