@@ -13,6 +13,9 @@ pub fn cutoff(p_values: [F64], level: Level, correction: Correction) -> F64 {
 
   claim is_corrected(result, p_values, level, correction)
 
+  // Testing more places never lets one through that would have failed alone.
+  claim result <= level
+
   shares = match correction {
     :bonferroni => 1
     :false_discovery_rate => earned_shares(p_values, level)

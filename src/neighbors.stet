@@ -23,6 +23,12 @@ pub fn Neighbors.directed(
   links: [Link],
   weighting: Weighting = :average,
 ) -> Neighbors fails Problem {
+  claim if succeeds {
+    result.place_count() == place_count and every place in 0..place_count {
+      result.is_isolated(place) == not links.any(link => link.from == place and link.weight > 0.0)
+    }
+  }
+
   check_links(place_count, links)
   Neighbors { rows: by_origin(place_count, links).map(own => row_of(own, weighting)) }
 }
@@ -73,8 +79,18 @@ fn check_links(place_count: Size, links: [Link]) fails Problem {
 }
 
 fn by_origin(place_count: Size, links: [Link]) -> List<List<Link>> {
+  claim result.size == place_count
+  claim every place in 0..place_count {
+    result[place].is_empty() == not links.any(link => link.from == place and link.weight > 0.0)
+  }
+
   var groups = List.filled(place_count, List<Link>())
-  for link in links {
+  for at, link in links {
+    invariant every place in 0..place_count {
+      groups[place].is_empty()
+        == not links[..at].any(seen => seen.from == place and seen.weight > 0.0)
+    }
+
     if link.weight > 0.0 { groups[link.from].push(link) }
   }
 
@@ -82,6 +98,8 @@ fn by_origin(place_count: Size, links: [Link]) -> List<List<Link>> {
 }
 
 fn row_of(links: [Link], weighting: Weighting) -> Row fails Problem {
+  claim if succeeds { result.members.size == links.size }
+
   // Sorting also keeps the order of the caller's links from changing any result.
   sorted = links.sorted_by(link => link.to)
   for at in 1..sorted.size {
