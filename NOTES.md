@@ -3,6 +3,7 @@
 ## Open questions
 SPEC.md doesn't settle these. Each says what the package does today.
 - **Does an isolated place's value count?** Yes: in the mean, the spread, the reshuffles and the regression, since a one-way link can still point at it. It isn't tested, so it doesn't count in the correction.
+- **How does the regression treat isolated places?** They share an intercept of their own, which the textbook model doesn't have. Without it, one island can hide the influence of neighbors on the whole map.
 - **Which correction?** Benjamini and Hochberg's false discovery rate, or Bonferroni's on request. It can't be turned off, and it applies to cold spots and exceptions too.
 - **How are random numbers supplied?** As a `random.Rng` that the caller seeds.
 - **Which regression?** The spatial lag model, by maximum likelihood, or the spatial Durbin model on request.

@@ -29,7 +29,7 @@ fn main() {
     Console.print("{symbol(label)} {label.name}: {local.labeled(label).size}")
   }
 
-  fit = moran.fit(neighbors, prices, [trees, island_marker()])
+  fit = moran.fit(neighbors, prices, [trees])
   Console.print("\nInfluence of neighbors: {show(fit.influence)} (really {true_influence})")
   Console.print("A tree adds {show(fit.effects[0].direct)} to its own block")
   Console.print("and {show(fit.effects[0].spillover)} to all the others together")
@@ -64,10 +64,6 @@ fn settle_prices(links: [Link], trees: [F64], edit rng: Rng) -> List<F64> {
 
   prices
 }
-
-// An isolated place gets nothing from neighbors. A predictor of its own keeps its price from being
-// read as evidence about the influence.
-fn island_marker() -> List<F64> { List.filled(side * side, 0.0) + [1.0] }
 
 table symbol(label: Label) -> Str {
   :hot_spot        => "H"

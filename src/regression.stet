@@ -40,6 +40,9 @@ pub data Fit {
   // How much a place follows its neighbors' values, which is usually called rho.
   influence: Estimate,
   intercept: Estimate,
+  // What isolated places add to the intercept. It's none if there aren't any, or if the predictors
+  // already tell them apart.
+  isolated_offset: Estimate?,
   // One for each predictor, in order.
   effects: List<Effects>,
   residuals: List<F64>,
@@ -50,7 +53,7 @@ pub data Fit {
 
 pub fn fit(neighbors: Neighbors, values: [F64], predictors: [List<F64>], model: Model) -> Fit
     fails Problem {
-  check_data(neighbors.place_count(), values, predictors, model)
+  check_data(neighbors, values, predictors, model)
   feedback = Feedback(neighbors)
   outcome = scale(values)
   design = Design(neighbors, feedback.weight_unit, predictors, model)
@@ -65,7 +68,10 @@ pub fn fit(neighbors: Neighbors, values: [F64], predictors: [List<F64>], model: 
   influence = Estimate { value: solved.peak.influence, standard_error: solved.influence_error() }
   Fit {
     influence: influence.in_units(0, feedback.weight_unit),
-    intercept: solved.estimate([(intercept_column, Jet(1))]).in_units(outcome.exponent),
+    intercept: solved.coefficient(intercept_column).in_units(outcome.exponent),
+    isolated_offset: design.isolated.map(column => {
+      solved.coefficient(column).in_units(outcome.exponent)
+    }),
     effects: design.predictors.map(columns => {
       solved.effects(columns, echo, outcome.exponent - columns.exponent, feedback.weight_unit)
     }),
@@ -76,8 +82,9 @@ pub fn fit(neighbors: Neighbors, values: [F64], predictors: [List<F64>], model: 
   }
 }
 
-fn check_data(place_count: Size, values: [F64], predictors: [List<F64>], model: Model)
+fn check_data(neighbors: Neighbors, values: [F64], predictors: [List<F64>], model: Model)
     fails Problem {
+  place_count = neighbors.place_count()
   check(values, place_count)
   for index, predictor in predictors {
     if predictor.size != place_count or not predictor.all(x => x.is_finite()) {
@@ -85,8 +92,9 @@ fn check_data(place_count: Size, values: [F64], predictors: [List<F64>], model: 
     }
   }
 
-  // The intercept, the influence and the noise take a place each.
-  needed = 3 + predictors.size * if model is :durbin { 2 } else { 1 }
+  // The influence, the noise and each intercept and coefficient take a place each.
+  intercepts = 1 + Int(neighbors.rows.any(row => row.members.is_empty()))
+  needed = 2 + intercepts + predictors.size * if model is :durbin { 2 } else { 1 }
   if place_count < needed { fail :too_few_places(needed) }
   if are_all_equal(values) { fail :no_variation }
 }
@@ -101,7 +109,7 @@ const intercept_column = 0
 // Where a predictor and its lag are among the columns, and how it was scaled.
 data Columns { own: Size, neighbors: Size?, exponent: Int }
 
-type Design { basis: Basis, predictors: List<Columns> }
+type Design { basis: Basis, predictors: List<Columns>, isolated: Size? }
 
 fn Design.new(
   neighbors: Neighbors,
@@ -126,7 +134,11 @@ fn Design.new(
     found.push(columns)
   }
 
-  Design { basis, predictors: found }
+  // To W, an isolated place looks like one whose neighbors are all 0. Without an intercept of its
+  // own, a single island with an ordinary value would drag the influence toward 0.
+  column = basis.size()
+  is_needed = basis.add(neighbors.rows.map(row => if row.members.is_empty() { 1.0 } else { 0.0 }))
+  Design { basis, predictors: found, isolated: if is_needed { column } else { none } }
 }
 
 type Solved {
@@ -186,6 +198,8 @@ fn Solved.estimate(self, terms: [(Size, Jet)]) -> Estimate {
   Estimate { value: sum.value, standard_error: from_noise.hypot(sum.slope * @influence_error()) }
 }
 
+fn Solved.coefficient(self, column: Size) -> Estimate { @estimate([(column, Jet(1))]) }
+
 // The mean diagonal entry and the mean row sum of the matrix G, which is W times the inverse of
 // I - influence * W.
 data Echo { at_home: Jet, everywhere: Jet }
@@ -217,9 +231,9 @@ fn Solved.effects(self, columns: Columns, echo: Echo, exponent: Int, weight_unit
     direct: @effect(columns, 1.0, echo.at_home).in_units(exponent),
     spillover: @effect(columns, 0.0, echo.everywhere - echo.at_home).in_units(exponent),
     total: @effect(columns, 1.0, echo.everywhere).in_units(exponent),
-    coefficient: @estimate([(columns.own, Jet(1))]).in_units(exponent),
+    coefficient: @coefficient(columns.own).in_units(exponent),
     neighbor_coefficient: columns.neighbors.map(column => {
-      @estimate([(column, Jet(1))]).in_units(exponent, weight_unit)
+      @coefficient(column).in_units(exponent, weight_unit)
     }),
   }
 }

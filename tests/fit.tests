@@ -29,6 +29,8 @@ fn columns_of(weights: Matrix, predictors: Matrix, model: Model) -> Matrix {
     if model is :durbin { columns.push(dense.times(weights, predictor)) }
   }
 
+  isolated = weights.map(row => F64(Int(row.all(weight => weight == 0.0))))
+  if isolated.has(1.0) { columns.push(isolated) }
   columns
 }
 
@@ -44,6 +46,7 @@ fn estimates_of(fit: Fit) -> List<Estimate> {
     if effects.neighbor_coefficient is some(estimate) { all.push(estimate) }
   }
 
+  if fit.isolated_offset is some(estimate) { all.push(estimate) }
   all
 }
 
@@ -173,6 +176,23 @@ test "the units of the values, the predictors and the weights don't matter" {
   expect (odd.influence.value * unit).is_near(usual.influence.value, 1e-9)
   expect odd.effects[0].coefficient.value.is_near(usual.effects[0].coefficient.value, 1e-9)
   expect (odd.noise / unit).is_near(usual.noise, 1e-9)
+}
+
+test "an island doesn't change the influence, wherever the values have their zero" {
+  var rng = random.new(1)
+  predictor = maps.noise(36, edit rng)
+  values = grid_values(6, 0.6, predictor, edit rng)
+  mainland = moran.fit(maps.grid(6), values, [predictor])
+  expect mainland.isolated_offset is none
+
+  neighbors = Neighbors.mutual(37, moran.grid_links(6, 6))
+  kelvins = (values + [2.0]).map(value => value + 273.15)
+  fit = moran.fit(neighbors, kelvins, [predictor + [0.0]])
+  expect fit.influence.value.is_near(mainland.influence.value, 0.01)
+  expect fit.isolated_offset is not none
+
+  marked = moran.fit(neighbors, kelvins, [predictor + [0.0], List.filled(36, 0.0) + [1.0]])
+  expect marked.influence == fit.influence and marked.isolated_offset is none
 }
 
 test "a model needs no predictors" {
