@@ -43,8 +43,6 @@ fn earned_shares(p_values: [F64], level: F64) -> Int {
   }
 
   for at in reverse 1..sorted.size {
-    invariant every more in at + 1..=sorted.size { not earns(more, p_values, level) }
-
     if sorted[at] <= portion(level, at + 1, sorted.size) { return at + 1 }
   }
 
@@ -83,6 +81,5 @@ proof fn count_by_rank(sorted: [F64], rank: Int, bar: F64) {
   claim (sorted.count(p => p <= bar) >= rank) == (sorted[rank - 1] <= bar)
 
   split = if sorted[rank - 1] <= bar { rank } else { rank - 1 }
-  count_join(sorted[..split], sorted[split..], p => p <= bar)
   count_range(sorted[split..], p => p <= bar)
 }

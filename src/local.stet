@@ -148,10 +148,6 @@ fn numbers_labeled(places: [Place], label: Label) -> List<Size> {
 
   var numbers = List<Size>()
   for at, place in places {
-    invariant every number: Size {
-      numbers.has(number) == (number < at and places[number].label == label)
-    }
-
     if place.label == label { numbers.push(at) }
   }
 

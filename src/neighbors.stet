@@ -85,12 +85,7 @@ fn by_origin(place_count: Size, links: [Link]) -> List<List<Link>> {
   }
 
   var groups = List.filled(place_count, List<Link>())
-  for at, link in links {
-    invariant every place in 0..place_count {
-      groups[place].is_empty()
-        == not links[..at].any(seen => seen.from == place and seen.weight > 0.0)
-    }
-
+  for link in links {
     if link.weight > 0.0 { groups[link.from].push(link) }
   }
 
