@@ -1,0 +1,45 @@
+// Tiny maps full of ties, with numbers of wildly different sizes.
+import moran { Link, LocalOptions, Model, Neighbors, Problem, Weighting }
+import random { Rng }
+
+const magnitudes = [0.0, 1.0, 2.0, 0.1, 1e-9, 1e9, 5e-324, 1e300]
+
+fn awkward_numbers(count: Size, edit rng: Rng) -> List<F64> {
+  kinds = rng.between(2, magnitudes.size)
+  List.filled_by(count, _ => magnitudes[rng.below(kinds)])
+}
+
+test "every call gives finite numbers or a refusal" (
+  seed: u32,
+  weighting: Weighting,
+  model: Model,
+) {
+  var rng = random.new(seed)
+  n = rng.between(0, 9)
+  weights = awkward_numbers(n * n, edit rng)
+  pairs = List.filled_by(n * n, at => Link { from: at / n, to: at % n, weight: weights[at] })
+  links = pairs.filter(link => link.from != link.to and rng.chance(0.4))
+  neighbors = Neighbors.directed(n, links, weighting)
+  values = awkward_numbers(n, edit rng)
+
+  local = moran.local(neighbors, values, edit rng, LocalOptions { enough_matches: 1 })
+  expect local.places.size == n
+  for place in local.places {
+    if place.evidence is some(seen) { expect seen.score.is_finite() and 0.0 < seen.p_value <= 1.0 }
+  }
+
+  overall = moran.overall(neighbors, values, edit rng, 9) catch problem {
+    expect problem == if values.all(x => x == values[0]) { Problem.no_variation } else { :no_links }
+    return
+  }
+
+  expect overall.score.is_finite() and 0.0 < overall.p_value() <= 1.0
+
+  fit = moran.fit(neighbors, values, [awkward_numbers(n, edit rng)], model) catch _ { return }
+  expect fit.log_likelihood.is_finite() and 0.0 <= fit.effects[0].spillover.p_value() <= 1.0
+}
+
+test "a refusal says where the trouble is" {
+  expect "{Problem.repeated_link(2, 5)}" == "place 2 is linked to place 5 more than once"
+  expect "{Problem.bad_value(7)}" == "the value of place 7 isn't finite"
+}
