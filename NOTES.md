@@ -16,3 +16,15 @@ SPEC.md doesn't settle these. Each says what the package does today.
 5. A hot spot is never a low place or among low neighbors, and a cold spot is never the reverse.
 6. The direct and spillover effects are what the fitted model says would happen if a predictor changed.
 7. The same data and random numbers give the same answer, and data with no answer is refused.
+
+## Other rules
+- A link of weight 0 is no link. A link from a place to itself is refused.
+- A repeated link is refused, but `mutual` takes a pair from both ends if the two weights are equal.
+- Amounts within 1e-10 standard deviations of each other are ties, and a tie counts against significance.
+- A place at the map's mean, or whose neighbors are, has a p-value of 1.
+- A neighborhood is tested on the side of the mean that it's on, and that chance is doubled.
+- Deviations divide by the number of places, and not by one less.
+- `local` labels a map that has no links or no variation. `overall` and `fit` refuse it.
+- The influence stays where its echoes fade, which for mutual, averaged weights is between -1 and 1. If the best fit is at that edge, it's refused.
+- `fit` refuses an exact fit, too few places, and a predictor that's constant or a mix of earlier ones.
+- Standard errors come from the observed information, and the effects' from the delta method.

@@ -1,4 +1,7 @@
 // Do neighbors look alike? Moran's statistic over any neighbor relation.
+//
+// Build `Neighbors` from links, and then call `overall` for the whole map's score, `local` for each
+// place's label, or `fit` for a regression with spillover.
 
 pub module
 
