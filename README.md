@@ -109,7 +109,7 @@ Two things cost much more. With `:bonferroni`, each declared place needs 2 × `e
 
 Proved, for every call that returns:
 - `local` accepts any finite values, one for each place, and gives every place exactly one label.
-- A place is labeled and listed as isolated exactly when it has no neighbors. With `Neighbors.directed`, that's when no link of positive weight starts from it. That `mutual` adds the reverse links is only tested.
+- A place is labeled and listed as isolated exactly when it has no neighbors. With `Neighbors.directed`, that's when no link of positive weight starts from it. That good links are accepted, and that `mutual` adds their reverses, are only tested.
 - A local reshuffle never picks the held place as the source of a neighbor's value, and never picks a place twice. That each test holds the right place, and that every reshuffle is equally likely, are only tested.
 - A place is declared only if its p-value meets the cutoff. The cutoff is Bonferroni's or Benjamini and Hochberg's for all the places tested, and is never above the level.
 - A label agrees with its evidence, so a hot spot's deviation and its neighbors' are both positive, and a cold spot's are both negative.
