@@ -16,6 +16,8 @@ internal data Row { members: List<Neighbor>, total: F64 }
 
 // A checked neighbor relation, with a row for each place.
 pub type Neighbors { internal readonly rows: List<Row> }
+  // A neighbor is always some other place on the map, and is only counted once.
+  claim every place, row in @rows { row.fits(place, @rows.size) }
 
 // Takes each link one way only, as for "follows" or "is downstream of".
 pub fn Neighbors.directed(
@@ -26,6 +28,12 @@ pub fn Neighbors.directed(
   claim if succeeds {
     result.place_count() == place_count and every place in 0..place_count {
       result.is_isolated(place) == not links.any(link => link.from == place and link.weight > 0.0)
+    }
+  }
+
+  claim if succeeds {
+    every from in 0..place_count {
+      every to in 0..place_count { result.rows[from].has(to) == is_linked(links, from, to) }
     }
   }
 
@@ -40,15 +48,22 @@ pub fn Neighbors.mutual(
   links: [Link],
   weighting: Weighting = :average,
 ) -> Neighbors fails Problem {
-  given = Set.of(links.map(link => (link.from, link.to, link.weight.bits())))
-  var both_ways = copy links
-  for link in links {
-    if not given.has((link.to, link.from, link.weight.bits())) {
-      both_ways.push(Link { from: link.to, to: link.from, weight: link.weight })
+  claim if succeeds {
+    result.place_count() == place_count and every place in 0..place_count {
+      result.is_isolated(place)
+        == not links.any(link => (link.from == place or link.to == place) and link.weight > 0.0)
     }
   }
 
-  Neighbors.directed(place_count, both_ways, weighting)
+  claim if succeeds {
+    every from in 0..place_count {
+      every to in 0..place_count {
+        result.rows[from].has(to) == (is_linked(links, from, to) or is_linked(links, to, from))
+      }
+    }
+  }
+
+  Neighbors.directed(place_count, with_reverses(links), weighting)
 }
 
 pub fn Neighbors.place_count(self) -> Size { @rows.size }
@@ -65,7 +80,24 @@ internal fn Row.mean_of(self, values: [F64]) -> F64 {
   math.sum_of(@members, member => member.share * values[member.place])
 }
 
+fn with_reverses(links: [Link]) -> List<Link> {
+  claim every link in links { has_link(result, link) and has_link(result, link.reversed()) }
+  claim every link in result { has_link(links, link) or has_link(links, link.reversed()) }
+
+  given = Set.of(links.map(link => (link.from, link.to, link.weight.bits())))
+  var both_ways = copy links
+  for link in links {
+    if not given.has((link.to, link.from, link.weight.bits())) { both_ways.push(link.reversed()) }
+  }
+
+  both_ways
+}
+
+fn Link.reversed(self) -> Link { Link { from: @to, to: @from, weight: @weight } }
+
 fn check_links(place_count: Size, links: [Link]) fails Problem {
+  claim succeeds == links.all(link => link.is_sound(place_count))
+
   for index, link in links {
     if not (0 <= link.from < place_count and 0 <= link.to < place_count) {
       fail :unknown_place(index)
@@ -84,6 +116,10 @@ fn by_origin(place_count: Size, links: [Link]) -> List<List<Link>> {
     result[place].is_empty() == not links.any(link => link.from == place and link.weight > 0.0)
   }
 
+  claim every place in 0..place_count {
+    identical(result[place], links.filter(link => link.from == place and link.weight > 0.0))
+  }
+
   var groups = List.filled(place_count, List<Link>())
   for link in links {
     if link.weight > 0.0 { groups[link.from].push(link) }
@@ -94,6 +130,15 @@ fn by_origin(place_count: Size, links: [Link]) -> List<List<Link>> {
 
 fn row_of(links: [Link], weighting: Weighting) -> Row fails Problem {
   claim if succeeds { result.members.size == links.size }
+  claim if succeeds {
+    every link in links { result.has(link.to) }
+  }
+
+  claim if succeeds {
+    every member in result.members { links.any(link => link.to == member.place) }
+  }
+
+  claim if succeeds { result.is_in_order() }
 
   // Sorting also keeps the order of the caller's links from changing any result.
   sorted = links.sorted_by(link => link.to)
@@ -109,4 +154,28 @@ fn row_of(links: [Link], weighting: Weighting) -> Row fails Problem {
     members: sorted.map(link => Neighbor { place: link.to, share: link.weight / total }),
     total: if weighting is :average and not links.is_empty() { 1.0 } else { total },
   }
+}
+
+spec fn is_linked(links: [Link], from: Int, to: Int) -> Bool {
+  links.any(link => link.from == from and link.to == to and link.weight > 0.0)
+}
+
+spec fn Row.has(self, place: Int) -> Bool { @members.any(member => member.place == place) }
+
+internal spec fn Row.fits(self, own_place: Int, place_count: Int) -> Bool {
+  @members.all(member => member.place < place_count and member.place != own_place)
+    and @is_in_order()
+}
+
+spec fn Row.is_in_order(self) -> Bool {
+  every at in 1..@members.size { @members[at - 1].place < @members[at].place }
+}
+
+spec fn has_link(links: [Link], wanted: Link) -> Bool { links.any(link => identical(link, wanted)) }
+
+spec fn Link.is_sound(self, place_count: Int) -> Bool {
+  0 <= @from < place_count
+    and 0 <= @to < place_count
+    and @weight.is_finite()
+    and (@weight == 0.0 or (@weight > 0.0 and @from != @to))
 }
