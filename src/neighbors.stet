@@ -37,6 +37,10 @@ pub fn Neighbors.directed(
     }
   }
 
+  // Bad links are refused, and good ones are accepted unless a place's weights overflow.
+  claim if are_good(links, place_count) { succeeds or fails :overflow }
+  claim if succeeds { are_good(links, place_count) }
+
   check_links(place_count, links)
   Neighbors { rows: by_origin(place_count, links).map(own => row_of(own, weighting)) }
 }
@@ -63,6 +67,9 @@ pub fn Neighbors.mutual(
     }
   }
 
+  claim if are_good(links, place_count) and ends_agree(links) { succeeds or fails :overflow }
+  claim if succeeds { are_good(links, place_count) and ends_agree(links) }
+
   Neighbors.directed(place_count, with_reverses(links), weighting)
 }
 
@@ -83,10 +90,19 @@ internal fn Row.mean_of(self, values: [F64]) -> F64 {
 fn with_reverses(links: [Link]) -> List<Link> {
   claim every link in links { has_link(result, link) and has_link(result, link.reversed()) }
   claim every link in result { has_link(links, link) or has_link(links, link.reversed()) }
+  claim if has_no_repeat(result) { has_no_repeat(links) and ends_agree(links) }
+  claim if has_no_repeat(links) and ends_agree(links) { has_no_repeat(result) }
 
   given = Set.of(links.map(link => (link.from, link.to, link.weight.bits())))
   var both_ways = copy links
-  for link in links {
+  for at, link in links {
+    invariant both_ways.size >= links.size and identical(both_ways[..links.size], links)
+    invariant every k in links.size..both_ways.size {
+      has_link(links[..at], both_ways[k].reversed())
+    }
+
+    invariant if has_no_repeat(links) and ends_agree(links) { has_no_repeat(both_ways) }
+
     if not given.has((link.to, link.from, link.weight.bits())) { both_ways.push(link.reversed()) }
   }
 
@@ -120,8 +136,12 @@ fn by_origin(place_count: Size, links: [Link]) -> List<List<Link>> {
     identical(result[place], links.filter(link => link.from == place and link.weight > 0.0))
   }
 
+  claim has_no_repeat(links) == result.all(own => own.all_distinct(link => link.to))
+
   var groups = List.filled(place_count, List<Link>())
-  for link in links {
+  for at, link in links {
+    invariant has_no_repeat(links[..at]) == groups.all(own => own.all_distinct(one => one.to))
+
     if link.weight > 0.0 { groups[link.from].push(link) }
   }
 
@@ -139,6 +159,7 @@ fn row_of(links: [Link], weighting: Weighting) -> Row fails Problem {
   }
 
   claim if succeeds { result.is_in_order() }
+  claim (succeeds or fails :overflow) == links.all_distinct(link => link.to)
 
   // Sorting also keeps the order of the caller's links from changing any result.
   sorted = links.sorted_by(link => link.to)
@@ -157,7 +178,11 @@ fn row_of(links: [Link], weighting: Weighting) -> Row fails Problem {
 }
 
 spec fn is_linked(links: [Link], from: Int, to: Int) -> Bool {
-  links.any(link => link.from == from and link.to == to and link.weight > 0.0)
+  links.any(link => link.joins(from, to))
+}
+
+spec fn Link.joins(self, from: Int, to: Int) -> Bool {
+  @from == from and @to == to and @weight > 0.0
 }
 
 spec fn Row.has(self, place: Int) -> Bool { @members.any(member => member.place == place) }
@@ -178,4 +203,25 @@ spec fn Link.is_sound(self, place_count: Int) -> Bool {
     and 0 <= @to < place_count
     and @weight.is_finite()
     and (@weight == 0.0 or (@weight > 0.0 and @from != @to))
+}
+
+spec fn are_good(links: [Link], place_count: Int) -> Bool {
+  links.all(link => link.is_sound(place_count)) and has_no_repeat(links)
+}
+
+spec fn has_no_repeat(links: [Link]) -> Bool {
+  every i in 0..links.size {
+    every j in 0..i {
+      if links[j].weight > 0.0 { not links[i].joins(links[j].from, links[j].to) }
+    }
+  }
+}
+
+// A pair that's listed from both of its ends has one weight.
+spec fn ends_agree(links: [Link]) -> Bool {
+  every a in links {
+    every b in links {
+      if a.weight > 0.0 and b.joins(a.to, a.from) { identical(a.weight, b.weight) }
+    }
+  }
 }

@@ -44,3 +44,18 @@ test "weights may be in any units whose total is finite" {
   expect Neighbors.directed(3, links).weights(0) == [(1, 0.5), (2, 0.5)]
   expect Neighbors.directed(3, [link(0, 1, 1e308), link(0, 2, 1e308)]) fails :overflow
 }
+
+test "a mutual link has its weight at both ends, however the pair is listed" {
+  pairs = [(0, 1, 2.0), (0, 2, 6.0), (1, 2, 2.0)]
+  var links = List<Link>()
+  for (a, b, weight) in pairs {
+    (there, back) = each((weight, 0.0), (0.0, weight), (weight, weight))
+    links += [link(a, b, there), link(b, a, back)]
+  }
+
+  neighbors = Neighbors.mutual(4, links, :as_given)
+  expect neighbors.weights(0) == [(1, 2.0), (2, 6.0)]
+  expect neighbors.weights(1) == [(0, 2.0), (2, 2.0)]
+  expect neighbors.weights(2) == [(0, 6.0), (1, 2.0)]
+  expect neighbors.weights(3).is_empty()
+}
