@@ -57,6 +57,9 @@ pub fn local(
 ) -> Local fails Problem {
   claim succeeds == (values.size == relation.place_count() and values.all(x => x.is_finite()))
   claim if succeeds { result.covers(relation) and result.is_earned(options) }
+  claim if succeeds {
+    result.is_about(relation, values) and result.follows_counts(options)
+  }
 
   local.label_places(relation, values, edit rng, options)
 }

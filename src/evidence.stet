@@ -26,6 +26,12 @@ pub data Evidence {
 
 // Returns the evidence before any reshuffle, or none for an isolated place.
 internal fn observe(place: Size, row: Row, standard: [F64]) -> Evidence? {
+  claim (result is none) == row.members.is_empty()
+  claim if result is some(seen) { seen.describes(place, row, standard) }
+  claim if result is some(seen) {
+    seen.reshuffles == 0 and seen.matches == 0 and identical(seen.p_value, 1.0)
+  }
+
   if row.members.is_empty() { return none }
   deviation = standard[place]
   neighbors_deviation = row.mean_of(standard)
@@ -39,6 +45,18 @@ internal fn Evidence.is_complete(self, enough_matches: Size) -> Bool {
 }
 
 internal fn Evidence.record(edit self, reshuffled_mean: F64, enough_matches: Size) {
+  proved require @follows_counts(enough_matches) and not @is_complete(enough_matches)
+
+  claim @follows_counts(enough_matches)
+  claim identical(self, Evidence {
+    ..old self,
+    p_value: @p_value,
+    reshuffles: @reshuffles,
+    matches: @matches,
+  })
+
+  claim @reshuffles == old @reshuffles + 1
+
   excess = (reshuffled_mean - @neighbors_deviation) * @neighbors_deviation.sign()
   @reshuffles += 1
   if excess >= -tie { @matches += 1 }
@@ -61,4 +79,29 @@ internal fn reshuffled_mean(
 
   deck.deal(place, edit hand, edit rng)
   math.sum_of_pairs(row.members, hand, (member, source) => member.share * standard[source])
+}
+
+// The evidence is about this place's own value and its real neighbors' values.
+internal spec fn Evidence.describes(self, place: Int, row: Row, standard: [F64]) -> Bool {
+  0 <= place < standard.size
+    and identical(@deviation, standard[place])
+    and identical(@neighbors_deviation, row.mean_of(standard))
+    and identical(@score, @deviation * @neighbors_deviation * row.total)
+}
+
+// The p-value is twice Besag and Clifford's for the counts beside it, and is never 0.
+internal spec fn Evidence.follows_counts(self, enough_matches: Int) -> Bool {
+  misses = @reshuffles - @matches
+  @matches <= min(@reshuffles, enough_matches)
+    and identical(
+      @p_value,
+      min(1.0, 2.0 * F64(enough_matches) / (F64(misses) + F64(enough_matches))),
+    )
+    and 0.0 < @p_value <= 1.0
+}
+
+internal proof fn starts_at_one(enough_matches: Size) {
+  require enough_matches >= 1
+
+  claim 2.0 * F64(enough_matches) / (F64(0) + F64(enough_matches)) > 1.0
 }

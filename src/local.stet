@@ -3,7 +3,7 @@ import random { Rng }
 import ./correction { Correction, Level, is_corrected }
 import ./deck { Deck }
 import ./evidence { Evidence, observe, reshuffled_mean }
-import ./neighbors { Neighbors }
+import ./neighbors { Neighbors, Row }
 import ./overall { Reshuffles }
 import ./problem { Problem }
 import ./values { check, standardize }
@@ -46,17 +46,21 @@ pub fn label_places(
   claim fails
     == (values.size != neighbors.place_count() or values.any(value => not value.is_finite()))
   claim if succeeds { result.covers(neighbors) and result.is_earned(options) }
+  claim if succeeds {
+    result.is_about(neighbors, values) and result.follows_counts(options)
+  }
 
   check(values, neighbors.place_count())
   standard = standardize(values)
   var all = List.filled_by(values.size, place => observe(place, neighbors.rows[place], standard))
+  proof evidence.starts_at_one(options.enough_matches)
 
   // No fixed number of reshuffles gives p-values small enough for a large map. So keep doubling it
   // for the places in doubt, whose p-values fall until they're complete or they pass.
   var limit = options.reshuffles, cutoff = 0.0
   loop {
     invariant all.size == neighbors.place_count()
-    invariant every place in 0..all.size { (all[place] is none) == neighbors.is_isolated(place) }
+    invariant are_sound(all, 0, neighbors, standard, options.enough_matches)
 
     round = Round { seed: rng.next(), limit, cutoff, enough_matches: options.enough_matches }
     reshuffle_all(edit all, neighbors, standard, round)
@@ -78,9 +82,17 @@ fn is_in_doubt(seen: Evidence, cutoff: F64, enough_matches: Size) -> Bool {
 }
 
 fn reshuffle_all(edit all: [Evidence?], neighbors: Neighbors, standard: [F64], round: Round) {
-  claim every place in 0..all.size { (all[place] is none) == ((old all)[place] is none) }
+  proved require are_sound(all, 0, neighbors, standard, round.enough_matches)
+
+  claim are_sound(all, 0, neighbors, standard, round.enough_matches)
 
   all.parallel_chunks(all.size / batch_count + 1, (start, edit batch) => {
+    invariant every place in 0..all.size {
+      is_sound(all[place], place, neighbors, standard, round.enough_matches)
+    }
+
+    invariant every place in start..all.size { identical(all[place], (old all)[place]) }
+
     reshuffle_batch(edit batch, start, neighbors, standard, round)
   })
 }
@@ -92,23 +104,46 @@ fn reshuffle_batch(
   standard: [F64],
   round: Round,
 ) {
-  claim every at in 0..batch.size { (batch[at] is none) == ((old batch)[at] is none) }
+  proved require are_sound(batch, start, neighbors, standard, round.enough_matches)
+
+  claim are_sound(batch, start, neighbors, standard, round.enough_matches)
 
   var rng = random.stream(round.seed, start), deck = Deck(standard.size)
   for at in 0..batch.size {
+    invariant are_sound(batch, start, neighbors, standard, round.enough_matches)
+
     edit seen = batch[at] else continue
     place = start + at
-    row = neighbors.rows[place]
-    var hand = List<Size>.filled(row.members.size, 0)
-    while seen.reshuffles < round.limit and is_in_doubt(seen, round.cutoff, round.enough_matches) {
-      mean = reshuffled_mean(place, row, standard, edit deck, edit hand, edit rng)
-      seen.record(mean, round.enough_matches)
-    }
+    reshuffle_place(edit seen, place, neighbors.rows[place], standard, round, edit deck, edit rng)
+  }
+}
+
+fn reshuffle_place(
+  edit seen: Evidence,
+  place: Size,
+  row: Row,
+  standard: [F64],
+  round: Round,
+  edit deck: Deck,
+  edit rng: Rng,
+) {
+  proved require seen.describes(place, row, standard) and seen.follows_counts(round.enough_matches)
+
+  claim seen.describes(place, row, standard) and seen.follows_counts(round.enough_matches)
+
+  var hand = List<Size>.filled(row.members.size, 0)
+  while seen.reshuffles < round.limit and is_in_doubt(seen, round.cutoff, round.enough_matches) {
+    invariant seen.describes(place, row, standard) and seen.follows_counts(round.enough_matches)
+
+    mean = reshuffled_mean(place, row, standard, edit deck, edit hand, edit rng)
+    seen.record(mean, round.enough_matches)
   }
 }
 
 fn judge(all: [Evidence?], options: LocalOptions) -> Local {
   claim result.is_earned(options)
+  claim result.places.size == all.size
+  claim every place in 0..all.size { identical(result.places[place].evidence, all[place]) }
 
   cutoff = correction.cutoff(p_values(all), options.level, options.correction)
   places = all.map(one => Place { label: label_of(one, cutoff), evidence: one })
@@ -180,4 +215,45 @@ pub spec fn Place.fits_evidence(self, cutoff: F64) -> Bool {
     and (@label is :cold_spot) == (passes and own < 0.0 and next_door < 0.0)
     and (@label is :high_among_low) == (passes and own > 0.0 and next_door < 0.0)
     and (@label is :low_among_high) == (passes and own < 0.0 and next_door > 0.0)
+}
+
+// Each place's evidence comes from the caller's value for it, and from those for its neighbors.
+pub spec fn Local.is_about(self, neighbors: Neighbors, values: [F64]) -> Bool {
+  standard = standardize(values)
+  @places.size == neighbors.place_count() and every number, place in @places {
+    if place.evidence is some(seen) { seen.describes(number, neighbors.rows[number], standard) }
+  }
+}
+
+pub spec fn Local.follows_counts(self, options: LocalOptions) -> Bool {
+  every place in @places {
+    if place.evidence is some(seen) { seen.follows_counts(options.enough_matches) }
+  }
+}
+
+// This is the evidence so far for the places from `start` on.
+spec fn are_sound(
+  batch: [Evidence?],
+  start: Int,
+  neighbors: Neighbors,
+  standard: [F64],
+  enough_matches: Size,
+) -> Bool {
+  every at in 0..batch.size {
+    is_sound(batch[at], start + at, neighbors, standard, enough_matches)
+  }
+}
+
+spec fn is_sound(
+  one: Evidence?,
+  place: Int,
+  neighbors: Neighbors,
+  standard: [F64],
+  enough_matches: Size,
+) -> Bool {
+  row = neighbors.rows.get(place) else return false
+  seen = one else return row.members.is_empty()
+  not row.members.is_empty()
+    and seen.describes(place, row, standard)
+    and seen.follows_counts(enough_matches)
 }

@@ -26,6 +26,8 @@ pub fn scale(values: [F64]) -> Scaled {
 
 // Returns how many standard deviations each value is above the mean, or zeros if all are equal.
 pub fn standardize(values: [F64]) -> List<F64> {
+  claim result.size == values.size
+
   if are_all_equal(values) { return List.filled(values.size, 0.0) }
 
   // The second pass removes the first mean's rounding error, which matters if the spread is tiny.
