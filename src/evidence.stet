@@ -5,7 +5,7 @@
 // work for the places that need a very small p-value.
 import math
 import random { Rng }
-import ./deck { Deck }
+import ./deck { Deck, are_distinct }
 import ./neighbors { Row }
 import ./values { tie }
 
@@ -56,6 +56,7 @@ internal fn Evidence.record(edit self, reshuffled_mean: F64, enough_matches: Siz
   })
 
   claim @reshuffles == old @reshuffles + 1
+  claim @matches == old @matches + Int((old self).is_matched_by(reshuffled_mean))
 
   excess = (reshuffled_mean - @neighbors_deviation) * @neighbors_deviation.sign()
   @reshuffles += 1
@@ -75,9 +76,18 @@ internal fn reshuffled_mean(
   edit hand: [Size],
   edit rng: Rng,
 ) -> F64 {
+  proved require deck.place_count() == standard.size
+
   claim not hand.has(place)
+  claim are_distinct(hand) and hand.all(source => source < standard.size)
+  claim identical(result, dealt_mean(row, hand, standard))
+  claim deck.place_count() == standard.size
 
   deck.deal(place, edit hand, edit rng)
+  dealt_mean(row, hand, standard)
+}
+
+fn dealt_mean(row: Row, hand: [Size], standard: [F64]) -> F64 {
   math.sum_of_pairs(row.members, hand, (member, source) => member.share * standard[source])
 }
 
@@ -104,4 +114,10 @@ internal proof fn starts_at_one(enough_matches: Size) {
   require enough_matches >= 1
 
   claim 2.0 * F64(enough_matches) / (F64(0) + F64(enough_matches)) > 1.0
+}
+
+// A reshuffle matches if it takes the neighbors' mean as far from the map's, on the same side.
+spec fn Evidence.is_matched_by(self, mean: F64) -> Bool {
+  (@neighbors_deviation > 0.0 and mean - @neighbors_deviation >= -tie)
+    or (@neighbors_deviation < 0.0 and mean - @neighbors_deviation <= tie)
 }

@@ -50,6 +50,10 @@ pub fn label_places(
     result.is_about(neighbors, values) and result.follows_counts(options)
   }
 
+  // So the claims on `reshuffle_place` cover every reshuffle.
+  claim never uses Evidence.record except [reshuffle_place]
+  claim never uses Deck.deal except [reshuffled_mean]
+
   check(values, neighbors.place_count())
   standard = standardize(values)
   var all = List.filled_by(values.size, place => observe(place, neighbors.rows[place], standard))
@@ -128,8 +132,26 @@ fn reshuffle_place(
   edit rng: Rng,
 ) {
   proved require seen.describes(place, row, standard) and seen.follows_counts(round.enough_matches)
+  proved require deck.place_count() == standard.size
 
   claim seen.describes(place, row, standard) and seen.follows_counts(round.enough_matches)
+  claim deck.place_count() == standard.size
+
+  // The place that's held is the one that the evidence describes.
+  claim before reshuffled_mean(held, dealt_to, dealt_from, _, _, _) {
+    held == place and identical(dealt_to, row) and identical(dealt_from, standard)
+  }
+
+  // Each reshuffle is counted once, and nothing else is.
+  claim before Evidence.record(_, mean, _) {
+    last reshuffled_mean returned dealt and identical(dealt, mean)
+  }
+
+  claim before Evidence.record(_, _, _) {
+    reshuffled_mean.calls.size == Evidence.record.calls.size + 1
+  }
+
+  claim seen.reshuffles == old seen.reshuffles + reshuffled_mean.calls.size
 
   var hand = List<Size>.filled(row.members.size, 0)
   while seen.reshuffles < round.limit and is_in_doubt(seen, round.cutoff, round.enough_matches) {
