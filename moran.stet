@@ -61,6 +61,8 @@ pub fn local(
     result.is_about(relation, values) and result.follows_counts(options)
   }
 
+  claim if succeeds { result.is_settled(options) }
+
   local.label_places(relation, values, edit rng, options)
 }
 

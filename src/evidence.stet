@@ -108,6 +108,11 @@ internal spec fn Evidence.follows_counts(self, enough_matches: Int) -> Bool {
       min(1.0, 2.0 * F64(enough_matches) / (F64(misses) + F64(enough_matches))),
     )
     and 0.0 < @p_value <= 1.0
+    and if @is_at_mean() { @p_value == 1.0 }
+}
+
+internal spec fn Evidence.is_at_mean(self) -> Bool {
+  -tie <= @deviation <= tie or -tie <= @neighbors_deviation <= tie
 }
 
 internal proof fn starts_at_one(enough_matches: Size) {

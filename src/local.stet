@@ -35,7 +35,11 @@ pub data Local {
 }
 
 // The numbers of the places that have this label, in order.
-pub fn Local.labeled(self, label: Label) -> List<Size> { numbers_labeled(@places, label) }
+pub fn Local.labeled(self, label: Label) -> List<Size> {
+  claim lists_label(result, @places, label)
+
+  numbers_labeled(@places, label)
+}
 
 pub fn label_places(
   neighbors: Neighbors,
@@ -49,6 +53,8 @@ pub fn label_places(
   claim if succeeds {
     result.is_about(neighbors, values) and result.follows_counts(options)
   }
+
+  claim if succeeds { result.is_settled(options) }
 
   // So the claims on `reshuffle_place` cover every reshuffle.
   claim never uses Evidence.record except [reshuffle_place]
@@ -65,6 +71,9 @@ pub fn label_places(
   loop {
     invariant all.size == neighbors.place_count()
     invariant are_sound(all, 0, neighbors, standard, options.enough_matches)
+
+    invariant (cutoff == 0.0 and limit == options.reshuffles)
+      or all.all(one => has_had(one, options.reshuffles, options.enough_matches))
 
     round = Round { seed: rng.next(), limit, cutoff, enough_matches: options.enough_matches }
     reshuffle_all(edit all, neighbors, standard, round)
@@ -89,6 +98,7 @@ fn reshuffle_all(edit all: [Evidence?], neighbors: Neighbors, standard: [F64], r
   proved require are_sound(all, 0, neighbors, standard, round.enough_matches)
 
   claim are_sound(all, 0, neighbors, standard, round.enough_matches)
+  claim every place in 0..all.size { round.leads((old all)[place], all[place]) }
 
   all.parallel_chunks(all.size / batch_count + 1, (start, edit batch) => {
     invariant every place in 0..all.size {
@@ -111,6 +121,7 @@ fn reshuffle_batch(
   proved require are_sound(batch, start, neighbors, standard, round.enough_matches)
 
   claim are_sound(batch, start, neighbors, standard, round.enough_matches)
+  claim every at in 0..batch.size { round.leads((old batch)[at], batch[at]) }
 
   var rng = random.stream(round.seed, start), deck = Deck(standard.size)
   for at in 0..batch.size {
@@ -135,6 +146,7 @@ fn reshuffle_place(
   proved require deck.place_count() == standard.size
 
   claim seen.describes(place, row, standard) and seen.follows_counts(round.enough_matches)
+  claim round.leads(old seen, seen)
   claim deck.place_count() == standard.size
 
   // The place that's held is the one that the evidence describes.
@@ -199,9 +211,7 @@ table quadrant(own: Side, next_door: Side) -> Label {
 }
 
 fn numbers_labeled(places: [Place], label: Label) -> List<Size> {
-  claim every number: Size {
-    result.has(number) == (number < places.size and places[number].label == label)
-  }
+  claim lists_label(result, places, label)
 
   var numbers = List<Size>()
   for at, place in places {
@@ -211,10 +221,21 @@ fn numbers_labeled(places: [Place], label: Label) -> List<Size> {
   numbers
 }
 
+pub spec fn lists_label(numbers: [Size], places: [Place], label: Label) -> Bool {
+  is_rising(numbers) and every number: Size {
+    numbers.has(number) == (number < places.size and places[number].label == label)
+  }
+}
+
+spec fn is_rising(numbers: [Size]) -> Bool {
+  every at in 1..numbers.size { numbers[at - 1] < numbers[at] }
+}
+
 // Every place has one label, and just those without neighbors are labeled and listed as isolated.
 pub spec fn Local.covers(self, neighbors: Neighbors) -> Bool {
   @places.size == neighbors.place_count()
     and @isolated.all(number => number < @places.size)
+    and is_rising(@isolated)
     and every number in 0..@places.size {
       (@places[number].label is :isolated) == neighbors.is_isolated(number)
         and @isolated.has(number) == neighbors.is_isolated(number)
@@ -250,6 +271,31 @@ pub spec fn Local.is_about(self, neighbors: Neighbors, values: [F64]) -> Bool {
 pub spec fn Local.follows_counts(self, options: LocalOptions) -> Bool {
   every place in @places {
     if place.evidence is some(seen) { seen.follows_counts(options.enough_matches) }
+  }
+}
+
+// No place is passed over for want of reshuffles, and none is declared on fewer than were asked
+// for, unless its p-value is already complete.
+pub spec fn Local.is_settled(self, options: LocalOptions) -> Bool {
+  every place in @places {
+    if place.evidence is some(seen) {
+      seen.matches == options.enough_matches
+        or seen.is_at_mean()
+        or (seen.p_value <= @cutoff and seen.reshuffles >= options.reshuffles)
+    }
+  }
+}
+
+// The place is complete, or has had `least` reshuffles.
+spec fn has_had(one: Evidence?, least: Size, enough_matches: Size) -> Bool {
+  seen = one else return true
+  seen.matches >= enough_matches or seen.is_at_mean() or seen.reshuffles >= least
+}
+
+// A round takes no reshuffles away, and the first gives every place its due.
+spec fn Round.leads(self, before: Evidence?, after: Evidence?) -> Bool {
+  (if @cutoff == 0.0 { has_had(after, @limit, @enough_matches) }) and every least: Size {
+    if has_had(before, least, @enough_matches) { has_had(after, least, @enough_matches) }
   }
 }
 
