@@ -14,6 +14,7 @@ import ./src/neighbors
 import ./src/overall
 import ./src/problem
 import ./src/regression
+import ./src/values { are_ordinary }
 
 pub type Problem = problem.Problem
 
@@ -62,6 +63,7 @@ pub fn local(
   }
 
   claim if succeeds { result.is_settled(options) }
+  claim if succeeds and are_ordinary(values) { result.ranks_highs_above_lows(values) }
 
   local.label_places(relation, values, edit rng, options)
 }

@@ -268,6 +268,18 @@ pub spec fn Local.is_about(self, neighbors: Neighbors, values: [F64]) -> Bool {
   }
 }
 
+// No place that's called high has a value as low as one that's called low.
+pub spec fn Local.ranks_highs_above_lows(self, values: [F64]) -> Bool {
+  @places.size == values.size and every high in 0..values.size {
+    every low in 0..values.size {
+      if @places[high].label is :hot_spot | :high_among_low
+          and @places[low].label is :cold_spot | :low_among_high {
+        values[high] > values[low]
+      }
+    }
+  }
+}
+
 pub spec fn Local.follows_counts(self, options: LocalOptions) -> Bool {
   every place in @places {
     if place.evidence is some(seen) { seen.follows_counts(options.enough_matches) }

@@ -46,6 +46,34 @@ test "each place has one label and the textbook's score" (seed: u32, weighting: 
   }
 }
 
+// The sums here are of whole numbers, so no rounding decides which side of the mean a place is on.
+test "a label agrees with the caller's own numbers, whatever their unit and their zero" {
+  set_time_limit(120s)
+  (unit, zero) = each((1.0, 0.0), (5e-324, 0.0), (1e307, -4.0), (1.0, 4e15), (0.1, -1e3))
+  var rng = random.new(1), found = Set<Label>()
+  options = LocalOptions { level: 0.99, enough_matches: 3, reshuffles: 10 }
+  for _ in 0..100 {
+    n = rng.between(4, 12)
+    sample = maps.random_map(n, 0.2, :as_given, edit rng)
+    counts = List.filled_by(n, _ => rng.below(9))
+    values = counts.map(count => (F64(count) + zero) * unit)
+    above_mean = counts.map(count => F64(n * count - counts.sum()))
+    for i, place in moran.local(sample.neighbors, values, edit rng, options).places {
+      sides = (above_mean[i].sign(), sum_over(n, j => sample.weights[i][j] * above_mean[j]).sign())
+      found.add(place.label)
+      match place.label {
+        :hot_spot => expect sides == (1.0, 1.0)
+        :cold_spot => expect sides == (-1.0, -1.0)
+        :high_among_low => expect sides == (1.0, -1.0)
+        :low_among_high => expect sides == (-1.0, 1.0)
+        :not_significant | :isolated => {}
+      }
+    }
+  }
+
+  expect found.size == Label.all.size
+}
+
 test "a map with no links, no variation or no places still gets its labels" {
   var rng = random.new(1)
   expect moran.local(Neighbors.mutual(0, []), [], edit rng).places.is_empty()
