@@ -14,7 +14,7 @@ import ./src/neighbors
 import ./src/overall
 import ./src/problem
 import ./src/regression
-import ./src/values { are_ordinary }
+import ./src/values { are_ordinary, vary_across }
 
 pub type Problem = problem.Problem
 
@@ -38,6 +38,13 @@ pub fn overall(
   edit rng: Rng,
   reshuffles: Reshuffles = 9_999,
 ) -> Overall fails Problem {
+  claim if succeeds { vary_across(values, relation.place_count()) }
+  claim if vary_across(values, relation.place_count()) {
+    succeeds or fails :no_links or fails :overflow
+  }
+
+  claim if succeeds { 0.0 < result.p_alike <= 1.0 and 0.0 < result.p_unlike <= 1.0 }
+
   overall.measure(relation, values, rng.next(), reshuffles)
 }
 
@@ -77,5 +84,12 @@ pub type Estimate = regression.Estimate
 // number for every place. An intercept is added for you.
 pub fn fit(relation: Neighbors, values: [F64], predictors: [List<F64>], model: Model = :lag) -> Fit
     fails Problem {
+  claim if succeeds { vary_across(values, relation.place_count()) }
+  claim if succeeds {
+    predictors.all(one => one.size == values.size and one.all(x => x.is_finite()))
+  }
+
+  claim if succeeds { result.is_whole(predictors.size, model) }
+
   regression.fit(relation, values, predictors, model)
 }

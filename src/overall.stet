@@ -62,4 +62,8 @@ fn score_of(neighbors: Neighbors, shares: [F64], standard: [F64]) -> F64 {
 }
 
 // The real map counts as one more arrangement, so a chance is never 0.
-fn chance(matches: Int, reshuffles: Int) -> F64 { F64(matches + 1) / F64(reshuffles + 1) }
+fn chance(matches: Size, reshuffles: Size) -> F64 {
+  claim if matches <= reshuffles { 0.0 < result <= 1.0 }
+
+  F64(matches + 1) / F64(reshuffles + 1)
+}

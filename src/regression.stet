@@ -11,7 +11,7 @@ import ./least_squares { Basis, is_negligible }
 import ./likelihood { Misfit, Peak }
 import ./neighbors { Neighbors }
 import ./problem { Problem }
-import ./values { are_all_equal, check, scale }
+import ./values { are_all_equal, check, scale, vary_across }
 
 // In the spatial `lag` model, a place's value depends on its own predictors and its neighbors'
 // values. In the spatial `durbin` model, it depends on its neighbors' predictors too.
@@ -53,6 +53,13 @@ pub data Fit {
 
 pub fn fit(neighbors: Neighbors, values: [F64], predictors: [List<F64>], model: Model) -> Fit
     fails Problem {
+  claim if succeeds { vary_across(values, neighbors.place_count()) }
+  claim if succeeds {
+    predictors.all(one => one.size == values.size and one.all(x => x.is_finite()))
+  }
+
+  claim if succeeds { result.is_whole(predictors.size, model) }
+
   check_data(neighbors, values, predictors, model)
   feedback = Feedback(neighbors)
   outcome = scale(values)
@@ -117,6 +124,11 @@ fn Design.new(
   predictors: [List<F64>],
   model: Model,
 ) -> Design fails Problem {
+  claim if succeeds {
+    result.predictors.size == predictors.size
+      and result.predictors.all(columns => (columns.neighbors is none) == (model is :lag))
+  }
+
   var basis = Basis(), found = List<Columns>()
   if not basis.add(List.filled(neighbors.place_count(), 1.0)) { panic("there are no places") }
 
@@ -227,6 +239,10 @@ fn Solved.effect(self, columns: Columns, identity: F64, echo: Jet) -> Estimate {
 
 fn Solved.effects(self, columns: Columns, echo: Echo, exponent: Int, weight_unit: F64) -> Effects
     fails Problem {
+  claim if succeeds {
+    result.are_whole(if columns.neighbors is none { :lag } else { :durbin })
+  }
+
   Effects {
     direct: @effect(columns, 1.0, echo.at_home).in_units(exponent),
     spillover: @effect(columns, 0.0, echo.everywhere - echo.at_home).in_units(exponent),
@@ -240,6 +256,8 @@ fn Solved.effects(self, columns: Columns, echo: Echo, exponent: Int, weight_unit
 
 // Multiplies by 2 to the power of `exponent`, and divides by `divisor`.
 fn Estimate.in_units(self, exponent: Int, divisor: F64 = 1.0) -> Estimate fails Problem {
+  claim if succeeds { result.is_finite() }
+
   (fraction, divisor_exponent) = divisor.frexp()
   Estimate {
     value: unscale(@value / fraction, exponent - divisor_exponent),
@@ -252,3 +270,26 @@ fn unscale(number: F64, exponent: Int) -> F64 fails Problem {
   if not unscaled.is_finite() { fail :overflow }
   unscaled
 }
+
+// Each predictor has its effects, and no estimate or standard error is infinite or NaN.
+pub spec fn Fit.is_whole(self, predictor_count: Int, model: Model) -> Bool {
+  @influence.is_finite()
+    and @intercept.is_finite()
+    and (if @isolated_offset is some(offset) { offset.is_finite() })
+    and @effects.size == predictor_count
+    and @effects.all(one => one.are_whole(model))
+}
+
+spec fn Effects.are_whole(self, model: Model) -> Bool {
+  @direct.is_finite()
+    and @spillover.is_finite()
+    and @total.is_finite()
+    and @coefficient.is_finite()
+    and if @neighbor_coefficient is some(estimate) {
+      model is :durbin and estimate.is_finite()
+    } else {
+      model is :lag
+    }
+}
+
+spec fn Estimate.is_finite(self) -> Bool { @value.is_finite() and @standard_error.is_finite() }

@@ -67,6 +67,13 @@ fn center(values: [F64]) -> List<F64> {
   values.map(value => value - mean)
 }
 
+// There's one finite value for each place, and they aren't all the same.
+pub spec fn vary_across(values: [F64], place_count: Int) -> Bool {
+  values.size == place_count
+    and values.all(value => value.is_finite())
+    and any at in 0..values.size { values[at] != values[0] }
+}
+
 // Rounding may make two numbers equal, but never swaps them.
 pub spec fn keeps_order(before: [F64], after: [F64]) -> Bool {
   after.size == before.size and every a in 0..before.size {
