@@ -37,7 +37,7 @@ test "a grid has the determinant that its known eigenvalues give" {
 }
 
 test "there are no factors if the echoes grow, whatever the determinant's sign" {
-  expect one_way_ring(each(2, 3)).factor(each(-3.0, -1.01, 1.0, 1.01)) is none
+  expect one_way_ring(each(2, 3)).factor(each(-3.0, -1.01, -1.0, 1.0, 1.01)) is none
 }
 
 test "along a one-way chain, any influence comes to an end" {

@@ -24,3 +24,10 @@ test "a mix of earlier columns isn't added" {
   expect not basis.add(each([1.3, 1.6, 1.9, 2.2], [0.0; 4]))
   expect basis.axes.size == 2
 }
+
+test "whether a column is a mix doesn't depend on its size" {
+  size = each(1e-20, 1e20)
+  var basis = line_basis([0.1, 0.2, 0.3, 0.4])
+  expect not basis.add([1.3, 1.6, 1.9, 2.2].map(item => item * size))
+  expect basis.add([1.3, 1.6, 1.9, 2.3].map(item => item * size))
+}

@@ -39,7 +39,14 @@ test "a peak isn't the answer if the likelihood is higher at the edge" {
 }
 
 test "a very sharp peak is found, even beside the edge" {
-  least_at = each(-0.3, 0.0, 0.999_999)
+  least_at = each(-0.999_999, -0.3, 0.0, 0.999_999)
   misfit = Misfit { place_count: 100, least: each(1e-22, 1e-16), least_at, growth: 1.0 }
   expect maximize(one_way_ring(100), misfit).influence.is_near(least_at, 1e-11)
+}
+
+test "where echoes always fade, the search reaches a peak however far off it is" {
+  chain = Feedback(Neighbors.directed(2, [Link { from: 0, to: 1 }]))
+  least_at = each(-1e6, -3.0, 1.2, 500.0)
+  misfit = Misfit { place_count: 2, least: each(1e-6, 1.0), least_at, growth: each(1e-3, 1e3) }
+  expect maximize(chain, misfit).influence.is_near(least_at, 1e-5)
 }

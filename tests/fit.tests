@@ -119,6 +119,25 @@ test "the effects are what happens in the fitted model when a predictor is raise
   }
 }
 
+test "the effects are right on any map that has a fit" (
+  seed: u32,
+  weighting: Weighting,
+  model: Model,
+) {
+  case = random_case(seed, weighting, model)
+  fit = moran.fit(case.neighbors, case.plain.values, case.predictors, model) catch problem {
+    expect problem == :runaway_influence
+    return
+  }
+
+  parameters = estimates_of(fit).map(estimate => estimate.value)
+  expect fit.log_likelihood.is_near(case.plain.log_likelihood(parameters), 1e-8)
+  for kind, estimate in [fit.effects[1].direct, fit.effects[1].spillover, fit.effects[1].total] {
+    expected = case.experiment(model, 1, parameters)[kind]
+    expect estimate.value.is_near(expected, 1e-8 * max(1.0, expected.abs()))
+  }
+}
+
 test "where influence can't come back, as down a river, it may be more than 1" {
   var rng = random.new(1), values = maps.noise(200, edit rng)
   for place in 0..100 { values[place] += 30.0 * values[place + 100] }
@@ -199,6 +218,20 @@ test "a model needs no predictors" {
   var rng = random.new(1)
   fit = moran.fit(maps.grid(20), grid_values(20, 0.6, List.filled(400, 0.0), edit rng), [])
   expect fit.effects.is_empty() and fit.influence.value.is_near(0.6, 0.15)
+}
+
+test "a fit needs a place for each thing that it estimates, and no more" {
+  row = Neighbors.mutual(3, moran.grid_links(1, 3))
+  expect moran.fit(row, [1.0, 2.0, 4.0], []) succeeds
+  expect moran.fit(row, [1.0, 2.0, 4.0], [[0.0, 1.0, 0.5]]) fails :too_few_places(4)
+
+  // Isolated places have an intercept of their own.
+  expect moran.fit(
+    Neighbors.mutual(3, moran.grid_links(1, 2)),
+    [1.0, 2.0, 4.0],
+    [],
+  ) fails :too_few_places(4)
+  expect moran.fit(Neighbors.mutual(4, moran.grid_links(1, 3)), [1.0, 2.0, 4.0, 3.0], []) succeeds
 }
 
 test "a model that has no answer is refused" {
