@@ -71,6 +71,7 @@ pub fn local(
 
   claim if succeeds { result.is_settled(options) }
   claim if succeeds and are_ordinary(values) { result.ranks_highs_above_lows(values) }
+  claim never panics except [local.too_many_reshuffles]
 
   local.label_places(relation, values, edit rng, options)
 }

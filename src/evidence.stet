@@ -26,6 +26,9 @@ pub data Evidence {
 
 // Returns the evidence before any reshuffle, or none for an isolated place.
 internal fn observe(place: Size, row: Row, standard: [F64]) -> Evidence? {
+  proved require place < standard.size and row.fits(place, standard.size)
+
+  claim never panics
   claim (result is none) == row.members.is_empty()
   claim if result is some(seen) { seen.describes(place, row, standard) }
   claim if result is some(seen) {
@@ -77,7 +80,9 @@ internal fn reshuffled_mean(
   edit rng: Rng,
 ) -> F64 {
   proved require deck.place_count() == standard.size
+  proved require hand.size == row.members.size and hand.size < standard.size
 
+  claim never panics
   claim not hand.has(place)
   claim are_distinct(hand) and hand.all(source => source < standard.size)
   claim identical(result, dealt_mean(row, hand, standard))

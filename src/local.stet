@@ -3,7 +3,7 @@ import random { Rng }
 import ./correction { Correction, Level, is_corrected }
 import ./deck { Deck }
 import ./evidence { Evidence, observe, reshuffled_mean }
-import ./neighbors { Neighbors, Row }
+import ./neighbors { Neighbors, Row, fewer_neighbors_than_places }
 import ./overall { Reshuffles }
 import ./problem { Problem }
 import ./values { check, standardize }
@@ -56,6 +56,8 @@ pub fn label_places(
 
   claim if succeeds { result.is_settled(options) }
 
+  claim never panics except [too_many_reshuffles]
+
   // So the claims on `reshuffle_place` cover every reshuffle.
   claim never uses Evidence.record except [reshuffle_place]
   claim never uses Deck.deal except [reshuffled_mean]
@@ -83,9 +85,12 @@ pub fn label_places(
       return found
     }
 
-    limit *= 2
+    limit = Size.of(2 * limit) else too_many_reshuffles()
   }
 }
+
+// It would take years to get here.
+pub fn too_many_reshuffles() -> never { panic("a place is still in doubt after 2^55 reshuffles") }
 
 // `cutoff` is the previous round's, or 0 in the first. P-values only fall, so it only rises.
 data Round { seed: u64, limit: Size, cutoff: F64, enough_matches: Size }
@@ -96,7 +101,9 @@ fn is_in_doubt(seen: Evidence, cutoff: F64, enough_matches: Size) -> Bool {
 
 fn reshuffle_all(edit all: [Evidence?], neighbors: Neighbors, standard: [F64], round: Round) {
   proved require are_sound(all, 0, neighbors, standard, round.enough_matches)
+  proved require standard.size == neighbors.place_count() and all.size == standard.size
 
+  claim never panics
   claim are_sound(all, 0, neighbors, standard, round.enough_matches)
   claim every place in 0..all.size { round.leads((old all)[place], all[place]) }
 
@@ -119,7 +126,9 @@ fn reshuffle_batch(
   round: Round,
 ) {
   proved require are_sound(batch, start, neighbors, standard, round.enough_matches)
+  proved require standard.size == neighbors.place_count() and standard.size >= 1
 
+  claim never panics
   claim are_sound(batch, start, neighbors, standard, round.enough_matches)
   claim every at in 0..batch.size { round.leads((old batch)[at], batch[at]) }
 
@@ -143,8 +152,9 @@ fn reshuffle_place(
   edit rng: Rng,
 ) {
   proved require seen.describes(place, row, standard) and seen.follows_counts(round.enough_matches)
-  proved require deck.place_count() == standard.size
+  proved require deck.place_count() == standard.size and row.fits(place, standard.size)
 
+  claim never panics
   claim seen.describes(place, row, standard) and seen.follows_counts(round.enough_matches)
   claim round.leads(old seen, seen)
   claim deck.place_count() == standard.size
@@ -165,6 +175,7 @@ fn reshuffle_place(
 
   claim seen.reshuffles == old seen.reshuffles + reshuffled_mean.calls.size
 
+  proof fewer_neighbors_than_places(row, place, standard.size)
   var hand = List<Size>.filled(row.members.size, 0)
   while seen.reshuffles < round.limit and is_in_doubt(seen, round.cutoff, round.enough_matches) {
     invariant seen.describes(place, row, standard) and seen.follows_counts(round.enough_matches)
@@ -175,6 +186,9 @@ fn reshuffle_place(
 }
 
 fn judge(all: [Evidence?], options: LocalOptions) -> Local {
+  proved require all.all(one => if one is some(seen) { seen.p_value > 0.0 } else { true })
+
+  claim never panics
   claim result.is_earned(options)
   claim result.places.size == all.size
   claim every place in 0..all.size { identical(result.places[place].evidence, all[place]) }

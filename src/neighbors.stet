@@ -225,3 +225,13 @@ spec fn ends_agree(links: [Link]) -> Bool {
     }
   }
 }
+
+internal proof fn fewer_neighbors_than_places(row: Row, place: Size, place_count: Size) {
+  require place < place_count and row.fits(place, place_count)
+
+  claim row.members.size < place_count
+
+  prove every at in 0..row.members.size {
+    row.members[at].place >= at + Int(row.members[at].place > place)
+  }
+}
