@@ -23,6 +23,7 @@ SPEC.md doesn't settle these. Each says what the package does today.
 - Amounts within 1e-10 standard deviations of each other are ties, and a tie counts against significance.
 - A place at the map's mean, or whose neighbors are, has a p-value of 1.
 - A neighborhood is tested on the side of the mean that it's on, and that chance is doubled.
+- With `:as_given` weights near 1e308, a local score can be infinite. The label and the p-value don't depend on it, so `local` doesn't refuse the map.
 - Deviations divide by the number of places, and not by one less.
 - `local` labels a map that has no links or no variation. `overall` and `fit` refuse it.
 - The influence stays where its echoes fade, which for mutual, averaged weights is between -1 and 1. If the best fit is at that edge, it's refused.

@@ -43,3 +43,11 @@ test "a refusal says where the trouble is" {
   expect "{Problem.repeated_link(2, 5)}" == "place 2 is linked to place 5 more than once"
   expect "{Problem.bad_value(7)}" == "the value of place 7 isn't finite"
 }
+
+test "a local score that's too large for a float is infinite, and the label is still right" {
+  var rng = random.new(1)
+  values = List.filled_by(100, place => F64(Int(place < 2)))
+  heavy = Neighbors.directed(100, [Link { from: 0, to: 1, weight: 1e308 }], :as_given)
+  place = moran.local(heavy, values, edit rng).places[0]
+  expect place.label == :hot_spot and place.evidence?.score == F64.infinity()
+}
