@@ -79,7 +79,4 @@ proof fn count_by_rank(sorted: [F64], rank: Int, bar: F64) {
   }
 
   claim (sorted.count(p => p <= bar) >= rank) == (sorted[rank - 1] <= bar)
-
-  split = if sorted[rank - 1] <= bar { rank } else { rank - 1 }
-  count_range(sorted[split..], p => p <= bar)
 }

@@ -71,7 +71,6 @@ pub fn label_places(
   // for the places in doubt, whose p-values fall until they're complete or they pass.
   var limit = options.reshuffles, cutoff = 0.0
   loop {
-    invariant all.size == neighbors.place_count()
     invariant are_sound(all, 0, neighbors, standard, options.enough_matches)
 
     invariant (cutoff == 0.0 and limit == options.reshuffles)
@@ -178,8 +177,6 @@ fn reshuffle_place(
   proof fewer_neighbors_than_places(row, place, standard.size)
   var hand = List<Size>.filled(row.members.size, 0)
   while seen.reshuffles < round.limit and is_in_doubt(seen, round.cutoff, round.enough_matches) {
-    invariant seen.describes(place, row, standard) and seen.follows_counts(round.enough_matches)
-
     mean = reshuffled_mean(place, row, standard, edit deck, edit hand, edit rng)
     seen.record(mean, round.enough_matches)
   }

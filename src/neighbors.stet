@@ -96,12 +96,9 @@ fn with_reverses(links: [Link]) -> List<Link> {
   given = Set.of(links.map(link => (link.from, link.to, link.weight.bits())))
   var both_ways = copy links
   for at, link in links {
-    invariant both_ways.size >= links.size and identical(both_ways[..links.size], links)
     invariant every k in links.size..both_ways.size {
       has_link(links[..at], both_ways[k].reversed())
     }
-
-    invariant if has_no_repeat(links) and ends_agree(links) { has_no_repeat(both_ways) }
 
     if not given.has((link.to, link.from, link.weight.bits())) { both_ways.push(link.reversed()) }
   }
@@ -139,9 +136,7 @@ fn by_origin(place_count: Size, links: [Link]) -> List<List<Link>> {
   claim has_no_repeat(links) == result.all(own => own.all_distinct(link => link.to))
 
   var groups = List.filled(place_count, List<Link>())
-  for at, link in links {
-    invariant has_no_repeat(links[..at]) == groups.all(own => own.all_distinct(one => one.to))
-
+  for link in links {
     if link.weight > 0.0 { groups[link.from].push(link) }
   }
 

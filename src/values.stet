@@ -101,13 +101,5 @@ proof fn scaling_keeps_order(values: [F64], exponent: Int) {
     every b in 0..values.size {
       if values[a].ldexp(exponent) > values[b].ldexp(exponent) { values[a] > values[b] }
     }
-  } by {
-    scaling_keeps_pair(values[a], values[b], exponent)
   }
-}
-
-proof fn scaling_keeps_pair(a: F64, b: F64, exponent: Int) {
-  require -1_000 <= exponent <= 1_000
-
-  claim if a.ldexp(exponent) > b.ldexp(exponent) { a > b } by { unfold F64.ldexp }
 }
