@@ -40,6 +40,16 @@ test "every place of a larger map holds its own value, wherever it falls in a ba
   }
 }
 
+test "only amounts within 1e-10 standard deviations are ties" {
+  // Place 0's neighbor is just above one other value, and the standard deviation is about 0.5.
+  (gap, exact) = each((1e-11, 0.8), (1e-9, 0.4))
+  var rng = random.new(1)
+  neighbors = Neighbors.directed(6, [Link { from: 0, to: 1 }])
+  options = LocalOptions { enough_matches: 2_500 }
+  local = moran.local(neighbors, [1.0, 1.0 + gap, 1.0, 0.0, 0.0, 0.0], edit rng, options)
+  expect local.places[0].evidence is some(seen) and seen.p_value.is_near(exact, 0.08 * exact)
+}
+
 test "pure noise seldom has a spot, though nearly every such map would without the correction" {
   set_time_limit(120s)
   var rng = random.new(1), corrected = 0, uncorrected = 0
