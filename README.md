@@ -107,16 +107,30 @@ Two things cost much more. With `:bonferroni`, each declared place needs 2 × `e
 
 ## What's proved, and what's tested
 
-Proved, for every call that returns:
-- `local` accepts any finite values, one for each place, and gives every place exactly one label.
-- A place is labeled and listed as isolated exactly when it has no neighbors. With `Neighbors.directed`, that's when no link of positive weight starts from it. That good links are accepted, and that `mutual` adds their reverses, are only tested.
-- A local reshuffle never picks the held place as the source of a neighbor's value, and never picks a place twice. That each test holds the right place, and that every reshuffle is equally likely, are only tested.
-- A place is declared only if its p-value meets the cutoff. The cutoff is Bonferroni's or Benjamini and Hochberg's for all the places tested, and is never above the level.
-- A label agrees with its evidence, so a hot spot's deviation and its neighbors' are both positive, and a cold spot's are both negative.
+The proofs are about calls that return, and assume the claims of Stet's own libraries. It isn't proved that a call ends, and a tiny `level` can keep `local` reshuffling for a very long time.
 
-The arithmetic is only tested:
-- Deviations and scores are compared with the textbook's formulas, and p-values with trying every arrangement of a small map. Hundreds of maps of pure noise check how often a fluke is declared.
-- The regression and its errors are compared with a plain version on full matrices, and the effects with raising each predictor at each place in turn. The search for the best influence climbs each peak that a coarse scan shows, so it could miss a narrow second one.
-- The same seed gives the same answers, and bad input is refused.
+**Neighbors**
+- Proved: a place's neighbors are exactly those that a link of positive weight joins it to, one way with `directed` and either way with `mutual`. So a place is isolated exactly when it has no such link. No place is its own neighbor, or has the same one twice.
+- Proved: a link with an unknown place or a bad weight, a link from a place to itself, a repeated link and a `mutual` pair with two positive weights that differ are all refused. Other links are accepted, or fail with `:overflow`.
+- Only tested: each neighbor's weight, when `:overflow` happens, which link a refusal names, and `grid_links`.
 
-No result has been compared with another package's. The ranges of the options are checked at run time.
+**Labels**
+- Proved: `local` accepts any finite values, one for each place, and refuses all others. It can't panic, short of 2^55 reshuffles of one place. Every place gets exactly one label.
+- Proved: a place is labeled and listed as isolated exactly when it has no neighbors. `isolated` and `labeled` list each of their places once, in order.
+- Proved: a place's evidence has its own standardized value and the weighted mean of its own neighbors'. Its label agrees with those, so a hot spot's are both positive, and a cold spot's are both negative.
+- Proved: a place that's called high has a higher value than any that's called low, if each value is 0 or between 1e-300 and 1e300 in size. Beyond that range it's only tested.
+- Only tested: the arithmetic of standardizing and of the weighted mean, which the claims share with the code. It's compared with the textbook's formulas, and each label with the side of the mean that exact sums give.
+
+**Local reshuffles and the correction**
+- Proved: every reshuffle holds the place that it's counted for. It never deals that place's value to a neighbor, or any place's value twice. Each one is counted once, and is a match exactly when it takes the neighbors' mean as far out as the real one.
+- Proved: a p-value is twice Besag and Clifford's for the `reshuffles` and `matches` beside it, up to 1, and is never 0.
+- Proved: a place is declared only if its p-value meets the cutoff. The cutoff is Bonferroni's or Benjamini and Hochberg's for all the places tested, and is never above the level.
+- Proved: no place is passed over for want of reshuffles. It has `enough_matches`, or it or its neighbors are at the map's mean, or it met the cutoff after at least `reshuffles`.
+- Only tested: adding up the values that were dealt, the size of a tie, and everything about chance. Every reshuffle is equally likely, and no round or place repeats another's. P-values are compared with exact ones on maps of 6 and 130 places, and hundreds of maps of pure noise check how often a fluke is declared.
+
+**`overall` and `fit`**
+- Proved: both refuse values that are missing, not finite or all the same, and `fit` refuses a predictor with a number that's missing or not finite. `overall` refuses other values only with `:no_links` or `:overflow`.
+- Proved: `p_alike` and `p_unlike` are above 0 and at most 1. A fit has effects for each predictor, and every `Estimate` in it is finite.
+- Only tested: the other refusals, that good data gets an answer, and the answers themselves. The overall score is compared with the textbook's formula, and its p-values with trying every arrangement of a small map. The regression and its errors are compared with a plain version on full matrices, and the effects with raising each predictor at each place in turn. The search for the best influence climbs each peak that a coarse scan shows, so it could miss a narrow second one.
+
+That the same seed gives the same answers, on one core or several, is only tested. No result has been compared with another package's. The ranges of the options are checked at run time, and so are the indexes in `overall` and `fit`.
