@@ -111,7 +111,7 @@ The proofs are about calls that return, and assume the claims of Stet's own libr
 
 **Neighbors**
 - Proved: a place's neighbors are exactly those that a link of positive weight joins it to, one way with `directed` and either way with `mutual`. So a place is isolated exactly when it has no such link. No place is its own neighbor, or has the same one twice.
-- Proved: a link with an unknown place or a bad weight, a link from a place to itself, a repeated link and a `mutual` pair with two positive weights that differ are all refused. Other links are accepted, or fail with `:overflow`.
+- Proved: a link with an unknown place or a bad weight is refused. Among links of positive weight, so are one from a place to itself, a repeat, and a `mutual` pair whose two weights differ. Other links are accepted, or fail with `:overflow`.
 - Only tested: each neighbor's weight, when `:overflow` happens, which link a refusal names, and `grid_links`.
 
 **Labels**
@@ -122,11 +122,11 @@ The proofs are about calls that return, and assume the claims of Stet's own libr
 - Only tested: the arithmetic of standardizing and of the weighted mean, which the claims share with the code. It's compared with the textbook's formulas, and each label with the side of the mean that exact sums give.
 
 **Local reshuffles and the correction**
-- Proved: every reshuffle holds the place that it's counted for. It never deals that place's value to a neighbor, or any place's value twice. Each one is counted once, and is a match exactly when it takes the neighbors' mean as far out as the real one.
+- Proved: every reshuffle holds the place that it's counted for. It never deals that place's value to a neighbor, or any place's value twice. Each one is counted once, and is a match exactly when it takes the neighbors' mean as far out as the real one, or ties with it.
 - Proved: a p-value is twice Besag and Clifford's for the `reshuffles` and `matches` beside it, up to 1, and is never 0.
 - Proved: a place is declared only if its p-value meets the cutoff. The cutoff is Bonferroni's or Benjamini and Hochberg's for all the places tested, and is never above the level.
 - Proved: no place is passed over for want of reshuffles. It has `enough_matches`, or it or its neighbors are at the map's mean, or it met the cutoff after at least `reshuffles`.
-- Only tested: adding up the values that were dealt, the size of a tie, and everything about chance. Every reshuffle is equally likely, and no round or place repeats another's. P-values are compared with exact ones on maps of 6 and 130 places, and hundreds of maps of pure noise check how often a fluke is declared.
+- Only tested: adding up the values that were dealt, the size of a tie, that every reshuffle is equally likely, and that no round or place repeats another's. P-values are compared with exact ones on maps of 6 and 130 places, and hundreds of maps of pure noise check how often a fluke is declared.
 
 **`overall` and `fit`**
 - Proved: both refuse values that are missing, not finite or all the same, and `fit` refuses a predictor with a number that's missing or not finite. `overall` refuses other values only with `:no_links` or `:overflow`.
