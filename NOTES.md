@@ -28,4 +28,5 @@ SPEC.md doesn't settle these. Each says what the package does today.
 - `local` labels a map that has no links or no variation. `overall` and `fit` refuse it.
 - The influence stays where its echoes fade, which for mutual, averaged weights is between -1 and 1. If the best fit is at that edge, it's refused.
 - `fit` refuses an exact fit, too few places, and a predictor that's constant or a mix of earlier ones.
+- A fit or a mix counts as exact if it's off by no more than 1e-11 of the column's size, plus 1e-14 of the size of all the terms that make it up.
 - Standard errors come from the observed information, and the effects' from the delta method.

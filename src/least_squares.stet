@@ -4,37 +4,58 @@ import math
 // A column counts as a mix of the others if they explain all but this much of its length.
 const negligible = 1e-11
 
+// It also does if what's left is within this much of all the terms in the mix. Those can be far
+// larger than the column, as two dates are beside the time between them, and so can their rounding.
+const rounding = 1e-14
+
 // Some columns, as perpendicular `axes` of length 1. Column k is the sum of the first k + 1 axes,
 // times `coordinates[k]`. In other words, it's their QR factorization.
-pub type Basis { axes: List<List<F64>>, coordinates: List<List<F64>> }
+pub type Basis {
+  axes: List<List<F64>>,
+  coordinates: List<List<F64>>,
+  // How long each column would be if none of its terms canceled out.
+  gross_lengths: List<F64>,
+}
 
 pub data Solution { coefficients: List<F64>, residuals: List<F64> }
 
-pub fn Basis.new() -> Basis { Basis { axes: [], coordinates: [] } }
+pub fn Basis.new() -> Basis { Basis { axes: [], coordinates: [], gross_lengths: [] } }
 
 pub fn Basis.size(self) -> Size { @axes.size }
 
 // Adds a column, or returns false if it's a mix of those that are already there.
-pub fn Basis.add(edit self, column: [F64]) -> Bool {
-  (along, rest) = @project(column)
-  if is_negligible(rest, column) { return false }
+pub fn Basis.add(edit self, column: [F64]) -> Bool { @add_sums(column, column) }
 
-  rest_length = length(rest)
+// The same for a column of sums. `gross` has what each would be if its terms all had one sign.
+pub fn Basis.add_sums(edit self, column: [F64], gross: [F64]) -> Bool {
+  (along, rest) = @project(column)
+  (rest_length, gross_length) = (length(rest), length(gross))
+  in_mix = math.dot(@coefficients_of(along).map(amount => amount.abs()), @gross_lengths)
+  if rest_length <= negligible * length(column) + rounding * (gross_length + in_mix) {
+    return false
+  }
+
   @axes.push(rest.map(item => item / rest_length))
   @coordinates.push(along + [rest_length])
+  @gross_lengths.push(gross_length)
   true
 }
 
 // Finds the mix of the columns that comes closest to `target`.
 pub fn Basis.solve(self, target: [F64]) -> Solution {
   (along, residuals) = @project(target)
-  var coefficients = along
+  Solution { coefficients: @coefficients_of(along), residuals }
+}
+
+// The mix of the columns that has these coordinates along the axes.
+fn Basis.coefficients_of(self, along: [F64]) -> List<F64> {
+  var coefficients = copy along
   for k in reverse 0..coefficients.size {
     coefficients[k] /= @coordinates[k][k]
     for j in 0..k { coefficients[j] -= @coordinates[k][j] * coefficients[k] }
   }
 
-  Solution { coefficients, residuals }
+  coefficients
 }
 
 // The variance of a weighted sum of the coefficients, if the noise has a variance of 1.
@@ -47,11 +68,6 @@ pub fn Basis.variance(self, weights: [F64]) -> F64 {
   }
 
   math.dot(solved, solved)
-}
-
-// Whether `rest`, which is left over from explaining `column`, is only rounding error.
-pub fn is_negligible(rest: [F64], column: [F64]) -> Bool {
-  length(rest) <= negligible * length(column)
 }
 
 // Splits a column into its coordinates along the axes, and what's left.

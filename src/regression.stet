@@ -7,7 +7,7 @@
 import math
 import ./feedback { Factors, Feedback }
 import ./jet { Jet }
-import ./least_squares { Basis, is_negligible }
+import ./least_squares { Basis }
 import ./likelihood { Misfit, Peak }
 import ./neighbors { Neighbors }
 import ./problem { Problem }
@@ -64,6 +64,7 @@ pub fn fit(neighbors: Neighbors, values: [F64], predictors: [List<F64>], model: 
   feedback = Feedback(neighbors)
   outcome = scale(values)
   design = Design(neighbors, feedback.weight_unit, predictors, model)
+  check_outcome(design.basis, neighbors, feedback.weight_unit, outcome.items)
   solved = solve(
     design.basis,
     feedback,
@@ -111,6 +112,19 @@ fn lag(neighbors: Neighbors, weight_unit: F64, column: [F64]) -> List<F64> {
   neighbors.rows.map(row => row.total / weight_unit * row.mean_of(column))
 }
 
+// Adds a column's lag to the basis, or returns false if it's a mix of what's already there.
+fn add_lag(edit basis: Basis, neighbors: Neighbors, weight_unit: F64, column: [F64]) -> Bool {
+  gross = lag(neighbors, weight_unit, column.map(item => item.abs()))
+  basis.add_sums(lag(neighbors, weight_unit, column), gross)
+}
+
+// The neighbors' values have to add something to the predictors, and leave something unexplained.
+fn check_outcome(take basis: Basis, neighbors: Neighbors, weight_unit: F64, outcome: [F64])
+    fails Problem {
+  if not add_lag(edit basis, neighbors, weight_unit, outcome) { fail :redundant_neighbors }
+  if not basis.add(outcome) { fail :no_noise }
+}
+
 const intercept_column = 0
 
 // Where a predictor and its lag are among the columns, and how it was scaled.
@@ -138,7 +152,7 @@ fn Design.new(
     if not basis.add(scaled.items) { fail :redundant_predictor(index) }
     if model is :durbin {
       columns.neighbors = basis.size()
-      if not basis.add(lag(neighbors, weight_unit, scaled.items)) {
+      if not add_lag(edit basis, neighbors, weight_unit, scaled.items) {
         fail :redundant_predictor(index)
       }
     }
@@ -168,12 +182,9 @@ fn solve(take basis: Basis, feedback: Feedback, outcome: [F64], lagged: [F64]) -
     fails Problem {
   own = basis.solve(outcome)
   next_door = basis.solve(lagged)
-  if is_negligible(next_door.residuals, lagged) { fail :redundant_neighbors }
-
   growth = math.dot(next_door.residuals, next_door.residuals)
   least_at = math.dot(own.residuals, next_door.residuals) / growth
   closest = minus_multiple(own.residuals, least_at, next_door.residuals)
-  if is_negligible(closest, outcome) { fail :no_noise }
 
   misfit = Misfit { place_count: outcome.size, least: math.dot(closest, closest), least_at, growth }
   peak = likelihood.maximize(feedback, misfit)
