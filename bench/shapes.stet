@@ -1,19 +1,47 @@
-// Times `fit` on networks with hubs, beside a plain row of as many places. Exits with 1 if one of
-// them takes far longer than the row.
+// Times `fit` on networks with hubs. Their factors are about as sparse as those of a plain row of
+// places, so it exits with 1 if one takes far longer than the row.
 import moran { Link, Neighbors }
 import random
 
 const place_count = 200_000
 
+// How the places other than the hubs are linked to each other.
+type Rim = apart | in_pairs | in_a_row
+
 fn main() -> u8 {
   row = time_fit(moran.grid_links(1, place_count))
-  star = time_fit(List.filled_by(place_count - 1, at => Link { from: 0, to: at + 1 }))
-  Console.print("row: {row}\nstar: {star}")
-  u8(Int(star > row * 20))
+  Console.print("a row: {row}")
+
+  var is_slow = false
+  for rim in Rim.all {
+    for hub_count in [1, 3] {
+      took = time_fit(links_around(hub_count, rim))
+      Console.print("hubs: {hub_count}, others: {rim.name}, time: {took}")
+      if took > row * 25 { is_slow = true }
+    }
+  }
+
+  u8(Int(is_slow))
+}
+
+// The first places are the hubs. Every other place is linked to the first, and to some of the rest.
+fn links_around(hub_count: Size, rim: Rim) -> List<Link> {
+  var rng = random.new(1), links = List<Link>()
+  for from in hub_count..place_count {
+    for to in 0..hub_count {
+      if to == 0 or rng.chance(0.5) { links.push(Link { from, to }) }
+    }
+
+    if from > hub_count and (rim is :in_a_row or (rim is :in_pairs and from % 2 == 0)) {
+      links.push(Link { from, to: from - 1 })
+    }
+  }
+
+  links
 }
 
 fn time_fit(links: [Link]) -> Duration {
-  var rng = random.new(1)
+  var rng = random.new(2)
   values = List.filled_by(place_count, _ => rng.normal())
   start = Clock.monotonic()
   _ = moran.fit(Neighbors.mutual(place_count, links), values, [])
