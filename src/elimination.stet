@@ -20,42 +20,42 @@ pub fn plan(neighbors: Neighbors) -> Plan {
   Plan { step_of, later }
 }
 
+// A step never reads through the joins of any place but its own. A hub is next to most steps, so
+// that would take time in the square of the map's size.
 type Remaining {
-  // An eliminated place keeps the list that it had at its step.
-  joined: List<List<Size>>,
+  // An eliminated place keeps the joins that it had at its step.
+  joined: List<Set<Size>>,
+  // The sum of each place's own number and of those that it's joined to.
+  fingerprints: List<Int>,
   is_eliminated: List<Bool>,
   order: List<Size> = [],
-  // About how many entries each place would add to those lists, if it went next.
+  // About how many joins each place would add, if it went next.
   new_joins: List<Int>,
   // Pairs of that number and a place. Those that are out of date are skipped as they come up.
   queue: Heap<(Int, Int)>,
-  // Scratch space, which is all false between calls.
-  is_marked: List<Bool>,
 }
 
 // Links count both ways here, so that the lower and upper factors share one pattern.
 fn Remaining.new(neighbors: Neighbors) -> Remaining {
   count = neighbors.place_count()
-  var joined = List.filled(count, List<Size>())
+  var joined = List.filled(count, Set<Size>())
   for place, row in neighbors.rows {
     for member in row.members {
-      joined[place].push(member.place)
-      joined[member.place].push(place)
+      joined[place].add(member.place)
+      joined[member.place].add(place)
     }
-  }
-
-  for edit others in joined {
-    others.sort()
-    others.dedup()
   }
 
   new_joins = joined.map(others => estimate_joins(others.size, 0, 1))
   Remaining {
     queue: Heap.of(List.filled_by(count, place => (new_joins[place], place)), is_before),
+    fingerprints: List.filled_by(
+      count,
+      place => place + joined[place].map(other => Int(other)).sum(),
+    ),
     new_joins,
     joined,
     is_eliminated: List.filled(count, false),
-    is_marked: List.filled(count, false),
   }
 }
 
@@ -72,35 +72,39 @@ fn Remaining.cheapest(edit self) -> Size? {
 // Also eliminates the places that this leaves joined to nothing outside its group, since they add
 // no further joins. That saves most of the work on a large map.
 fn Remaining.eliminate(edit self, place: Size) {
-  group = [place] + @joined[place]
-  for member in group { @is_marked[member] = true }
-  for member in group { @joined[member].retain(other => not @is_marked[other]) }
-  for member in group { @is_marked[member] = false }
+  group = [place] + @joined[place].keys()
+  for member in group {
+    for other in group {
+      if other != member and @joined[member].add(other) { @fingerprints[member] += other }
+    }
+  }
 
-  enclosed = group.filter(member => @joined[member].is_empty())
-  border = group.filter(member => not @joined[member].is_empty())
-  for at, member in enclosed {
-    @joined[member] = enclosed[at + 1..] + border
+  enclosed = group.filter(member => @joined[member].size < group.size)
+  border = group.filter(member => @joined[member].size >= group.size)
+  for member in enclosed {
+    for other in @joined[member].keys() {
+      @joined[other].swap_remove(member)
+      @fingerprints[other] -= member
+    }
+
     @is_eliminated[member] = true
     @order.push(member)
   }
 
-  @join_all(border)
+  @requeue(border)
 }
 
-// Joins each of these places to all the others. None of them is joined to another yet.
-fn Remaining.join_all(edit self, border: [Size]) {
+// Works out the cost of each of these places, which have just been joined to each other.
+fn Remaining.requeue(edit self, border: [Size]) {
   // Twins have the same joins. Mistaking two places for twins only makes the order a little worse.
-  fingerprints = border.map(member => @joined[member].sum(other => Int(other)))
   var twins = Map<Int, Int>()
-  for fingerprint in fingerprints { twins.increment(fingerprint) }
+  for member in border { twins.increment(@fingerprints[member]) }
 
-  for at, member in border {
-    twin_count = twins.get(fingerprints[at]) else panic("every fingerprint was counted")
-    @new_joins[member] = estimate_joins(@joined[member].size, border.size - twin_count, twin_count)
+  for member in border {
+    twin_count = twins.get(@fingerprints[member]) else panic("every fingerprint was counted")
+    outside = @joined[member].size - (border.size - 1)
+    @new_joins[member] = estimate_joins(outside, border.size - twin_count, twin_count)
     @queue.push((@new_joins[member], member), is_before)
-    @joined[member].extend(border[..at])
-    @joined[member].extend(border[at + 1..])
   }
 }
 
