@@ -91,6 +91,8 @@ A place's `evidence` has its local Moran's I and its two-sided p-value, from res
 
 Pass `:durbin` as a fourth argument to add the neighbors' predictors. Isolated places get an intercept of their own, so on a map with islands the fit differs from the textbook's.
 
+With `:as_given` weights, the fit depends on where the values have their zero, so Celsius and kelvins give different answers. Averaged weights don't have that trouble.
+
 A coefficient isn't a predictor's effect here, because a change echoes through the neighbors. So read `fit.effects[k]`. Raising predictor k by 1 at one place changes that place by `direct`, and all the others together by `spillover`, on average. Each is an `Estimate` with a `value`, a `standard_error` and a `p_value()`. The errors assume many places, and normal noise of one size.
 
 ## Speed
@@ -103,7 +105,12 @@ These times are from [bench/main.stet](bench/main.stet) on four cores, for grids
 | 10,000 | 0.3 s | 0.3 s | 0.6 s | 90 MB |
 | 100,000 | 3 s | 5 s | 22 s | 1.1 GB |
 
-Two things cost much more. With `:bonferroni`, each declared place needs 2 × `enough_matches` × places ÷ `level` reshuffles, which came to a minute for 10,000 places. And on a network with no geography, `fit` grows with the cube of the size: 3,000 places with five random links each took 40 s.
+`local` can cost much more. A place that's declared alone, or with `:bonferroni`, needs 2 × `enough_matches` × places ÷ `level` reshuffles, and each deals a value to all of its neighbors. Each of these took about a minute, and the time falls in step with `enough_matches`:
+- `:bonferroni` on 10,000 places.
+- One significant hub with 1,000 neighbors, among 10,000 places, with the default options.
+- A `level` of 0.00001 on 400 places.
+
+On a network with no geography, `fit` grows with the cube of the size: 3,000 places with five random links each took about a minute. A few hubs don't slow it much, which [bench/shapes.stet](bench/shapes.stet) checks.
 
 ## What's proved, and what's tested
 
@@ -131,6 +138,6 @@ The proofs are about calls that return, and assume the claims of Stet's own libr
 **`overall` and `fit`**
 - Proved: both refuse values that are missing, not finite or all the same, and `fit` refuses a predictor with a number that's missing or not finite. `overall` refuses other values only with `:no_links` or `:overflow`.
 - Proved: `p_alike` and `p_unlike` are above 0 and at most 1. A fit has effects for each predictor, and every `Estimate` in it is finite.
-- Only tested: the other refusals, that good data gets an answer, and the answers themselves. The overall score is compared with the textbook's formula, and its p-values with trying every arrangement of a small map. The regression and its errors are compared with a plain version on full matrices, and the effects with raising each predictor at each place in turn. The search for the best influence climbs each peak that a coarse scan shows, so it could miss a narrow second one.
+- Only tested: the other refusals, that good data gets an answer, and the answers themselves. The overall score is compared with the textbook's formula, and its p-values with trying every arrangement of a small map. The regression and its errors are compared with a plain version on full matrices, and the effects with raising each predictor at each place in turn. The search for the best influence climbs each peak that a coarse scan shows, so it can miss a narrow second one. It has been seen to on one-way loops with a strongly negative influence (NOTES.md).
 
 That the same seed gives the same answers, on one core or several, is only tested. No result has been compared with another package's. The ranges of the options are checked at run time, and so are the indexes in `overall` and `fit`.
