@@ -1,16 +1,7 @@
 # Notes
 
 ## Open questions
-SPEC.md doesn't settle these. Each says what the package does today.
-- **Does an isolated place's value count?** Yes: in the mean, the spread, the reshuffles and the regression, since a one-way link can still point at it. It isn't tested, so it doesn't count in the correction.
-- **How does the regression treat isolated places?** They share an intercept of their own, which the textbook model doesn't have. Without it, one island can hide the influence of neighbors on the whole map.
-- **Which correction?** Benjamini and Hochberg's false discovery rate, or Bonferroni's on request. It can't be turned off, and it applies to cold spots and exceptions too.
-- **How are random numbers supplied?** As a `random.Rng` that the caller seeds.
-- **Which regression?** The spatial lag model, by maximum likelihood, or the spatial Durbin model on request.
-- **Should the influence depend on where the values have their zero?** With `:as_given` weights it does, as in the textbook. One grid gave 0.065 in Celsius and 0.0003, or no influence, in kelvins. A term for each place's total weight would end that, but would change the model.
-- **What if the best influence is at the negative edge of its range?** The fit is refused. That befell 57 of 400 maps of pure noise in 5 classes of 30, where everyone in a class is linked. The alternatives are to return the edge with a warning, or to let mutual links go on until the determinant is 0.
-- **How sure does the search near that edge have to be?** It scans coarsely. On one-way loops of odd length, with uneven weights and an influence near the edge, up to 1 fit in 100 was wrongly refused or wrongly accepted. The log likelihood that it missed was never more than 0.2 higher. A finer scan would make that rarer, and those fits slower.
-- **May `local` give up on a place?** No, so a tiny `level` or a significant hub can take hours (README.md, Speed). A cap would need a label for "undecided". Bounding a far tail by a formula would be quick, but it wouldn't be a reshuffle.
+None.
 
 ## Rules that must always hold
 1. Every place gets exactly one label.
@@ -18,12 +9,18 @@ SPEC.md doesn't settle these. Each says what the package does today.
 3. A local reshuffle holds the place's own value fixed, and never deals it to a neighbor.
 4. A hot spot is declared only after correcting for the number of places tested.
 5. A hot spot is never a low place or among low neighbors, and a cold spot is never the reverse.
-6. The direct and spillover effects are what the fitted model says would happen if a predictor changed.
+6. The direct and spillover effects are what the fitted model says would happen if a predictor changed, across the whole range of the influence.
 7. The same data and random numbers give the same answer, and data with no answer is refused.
+8. The influence returned is the most likely one in its range. A fit is refused as runaway only when no influence inside the range is as likely as its edge.
+9. A two-way map gets the same fit whether it's built by `mutual` or by `directed`.
 
 ## Other rules
 - A link of weight 0 is no link. A link from a place to itself is refused.
 - A repeated link is refused, but `mutual` takes a pair from both ends if the two weights are exactly equal.
+- An isolated place's value counts in the mean, the spread, the reshuffles and the regression, but not in the correction. In the regression, isolated places share an intercept of their own.
+- The correction is Benjamini and Hochberg's, or Bonferroni's on request. It can't be turned off, and it applies to cold spots and exceptions too.
+- Random numbers come from a `random.Rng` that the caller seeds.
+- `local` never gives up on a place, and never puts a formula in place of reshuffles, however long they take. README.md has to warn of that.
 - Amounts within 1e-10 standard deviations of each other are ties, and a tie counts against significance.
 - A place at the map's mean, or whose neighbors are, has a p-value of 1.
 - A neighborhood is tested on the side of the mean that it's on, and that chance is doubled.
@@ -31,7 +28,10 @@ SPEC.md doesn't settle these. Each says what the package does today.
 - An estimate that's too small for a float is 0 with a p-value of 1, as when the values are near 1e-200 and a predictor is near 1e200.
 - Deviations divide by the number of places, and not by one less.
 - `local` labels a map that has no links or no variation. `overall` and `fit` refuse it.
-- The influence stays where its echoes fade, which for mutual, averaged weights is between -1 and 1. If the best fit is at that edge, it's refused.
+- The regression is the spatial lag model, by maximum likelihood, or the spatial Durbin model on request.
+- With `:as_given` weights, the fit depends on where the values have their zero, as in the textbook. README.md has to warn of that.
+- A map is two-way if every link of positive weight has a reverse of exactly the same weight as given, before any averaging.
+- On a two-way map, the influence lies strictly between the first values on each side of 0 at which the model has no single solution. On any other map, it may go only as far below 0 as above, and a best fit at that edge is refused.
 - `fit` refuses an exact fit, too few places, and a predictor that's constant or a mix of earlier ones.
 - A fit or a mix counts as exact if it's off by no more than 1e-11 of the column's size, plus 1e-14 of the size of all the terms that make it up.
 - Standard errors come from the observed information, and the effects' from the delta method.
