@@ -15,7 +15,12 @@ internal data Neighbor { place: Size, share: F64 }
 internal data Row { members: List<Neighbor>, total: F64 }
 
 // A checked neighbor relation, with a row for each place.
-pub type Neighbors { internal readonly rows: List<Row> }
+pub type Neighbors {
+  internal readonly rows: List<Row>,
+  // Whether every link has a reverse of exactly the same weight, as given. The rows can't tell,
+  // since their shares are rounded and may be averaged.
+  internal readonly is_two_way: Bool,
+}
   // A neighbor is always some other place on the map, and is only counted once.
   claim every place, row in @rows { row.fits(place, @rows.size) }
 
@@ -37,12 +42,17 @@ pub fn Neighbors.directed(
     }
   }
 
+  claim if succeeds { result.is_two_way == all_have_reverses(links) }
+
   // Bad links are refused, and good ones are accepted unless a place's weights overflow.
   claim if are_good(links, place_count) { succeeds or fails :overflow }
   claim if succeeds { are_good(links, place_count) }
 
   check_links(place_count, links)
-  Neighbors { rows: by_origin(place_count, links).map(own => row_of(own, weighting)) }
+  Neighbors {
+    rows: by_origin(place_count, links).map(own => row_of(own, weighting)),
+    is_two_way: is_two_way(links),
+  }
 }
 
 // Takes each link both ways, as for "shares a border with". A pair may be listed from both of its
@@ -67,6 +77,7 @@ pub fn Neighbors.mutual(
     }
   }
 
+  claim if succeeds { result.is_two_way }
   claim if are_good(links, place_count) and ends_agree(links) { succeeds or fails :overflow }
   claim if succeeds { are_good(links, place_count) and ends_agree(links) }
 
@@ -93,18 +104,27 @@ fn with_reverses(links: [Link]) -> List<Link> {
   claim if has_no_repeat(result) { has_no_repeat(links) and ends_agree(links) }
   claim if has_no_repeat(links) and ends_agree(links) { has_no_repeat(result) }
 
-  given = Set.of(links.map(link => (link.from, link.to, link.weight.bits())))
+  given = Set.of(links.map(link => link.key()))
   var both_ways = copy links
   for at, link in links {
     invariant every k in links.size..both_ways.size {
       has_link(links[..at], both_ways[k].reversed())
     }
 
-    if not given.has((link.to, link.from, link.weight.bits())) { both_ways.push(link.reversed()) }
+    if not given.has(link.reversed().key()) { both_ways.push(link.reversed()) }
   }
 
   both_ways
 }
+
+fn is_two_way(links: [Link]) -> Bool {
+  claim result == all_have_reverses(links)
+
+  given = Set.of(links.map(link => link.key()))
+  links.all(link => not (link.weight > 0.0) or given.has(link.reversed().key()))
+}
+
+fn Link.key(self) -> (Int, Int, u64) { (@from, @to, @weight.bits()) }
 
 fn Link.reversed(self) -> Link { Link { from: @to, to: @from, weight: @weight } }
 
@@ -192,6 +212,14 @@ spec fn Row.is_in_order(self) -> Bool {
 }
 
 spec fn has_link(links: [Link], wanted: Link) -> Bool { links.any(link => identical(link, wanted)) }
+
+spec fn all_have_reverses(links: [Link]) -> Bool {
+  every link in links {
+    if link.weight > 0.0 {
+      links.any(other => other.joins(link.to, link.from) and identical(other.weight, link.weight))
+    }
+  }
+}
 
 spec fn Link.is_sound(self, place_count: Int) -> Bool {
   0 <= @from < place_count

@@ -59,3 +59,15 @@ test "a mutual link has its weight at both ends, however the pair is listed" {
   expect neighbors.weights(2) == [(0, 6.0), (1, 2.0)]
   expect neighbors.weights(3).is_empty()
 }
+
+test "a map is two-way if each link has a reverse of exactly its weight, as given" {
+  weighting = each(Weighting.all)
+  pair = [link(0, 1, 3.0), link(1, 0, 3.0)]
+  expect Neighbors.mutual(3, [link(0, 1, 3.0), link(1, 2, 0.1)], weighting).is_two_way
+  expect Neighbors.directed(3, pair + [link(1, 2, 0.0)], weighting).is_two_way
+  expect not Neighbors.directed(3, pair + [link(1, 2)], weighting).is_two_way
+
+  // Averaging would make each of these weights 1.
+  back = each(0.0, 6.0, 3.000_000_000_000_000_4)
+  expect not Neighbors.directed(2, [link(0, 1, 3.0), link(1, 0, back)], weighting).is_two_way
+}
