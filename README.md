@@ -95,6 +95,15 @@ With `:as_given` weights, the fit depends on where the values have their zero, s
 
 A coefficient isn't a predictor's effect here, because a change echoes through the neighbors. So read `fit.effects[k]`. Raising predictor k by 1 at one place changes that place by `direct`, and all the others together by `spillover`, on average. Each is an `Estimate` with a `value`, a `standard_error` and a `p_value()`. The errors assume many places, and normal noise of one size.
 
+### The range of the influence
+
+The influence stays below the first value above 0 at which the model has no single solution. With averaged weights that's 1, unless one-way links lead from everywhere to isolated places. How far it may go below 0 depends on the map:
+
+- **A two-way map** is one where every link has a reverse of exactly the same weight, as given. That's every `mutual` map, and a `directed` one that lists each link from both ends. There the influence stays above the first value below 0 at which the model has no single solution. For classes of 4 with averaged weights that's -3, and for classes of 30 it's -29. There's always a best fit inside this range.
+- **On any other map,** it may go only as far below 0 as above, which is as far as its echoes fade. If that lower edge is more likely than any influence inside, `fit` fails with `:runaway_influence`.
+
+With only a few groups, such as classes, the influence's standard error is rough, however many places each group has. So are the p-values that depend on it.
+
 ## Speed
 
 These times are from [bench/main.stet](bench/main.stet) on four cores, for grids with eight neighbors to a place.

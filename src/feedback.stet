@@ -2,7 +2,8 @@
 // neighbors by an amount `influence`, then all of it comes from the matrix I - influence * W.
 //
 // That's factored exactly, as a sparse LU. It needs no pivoting while the echoes fade, which is
-// while the influence is nearer to 0 than one over W's largest eigenvalue.
+// while the influence is nearer to 0 than one over W's largest eigenvalue. On a two-way map
+// the pivots are those of a symmetric matrix, so they stay positive until the determinant is 0.
 import ./elimination { Plan }
 import ./jet { Jet }
 import ./neighbors { Neighbors }
@@ -20,6 +21,7 @@ data Mention { step: Size, at: Size }
 pub type Feedback {
   // W is the caller's weights divided by this, so that its heaviest row adds up to 1.
   pub readonly weight_unit: F64,
+  pub readonly is_two_way: Bool,
   plan: Plan,
   weights: List<List<Weight>>,
   mentions: List<List<Mention>>,
@@ -51,13 +53,14 @@ pub fn Feedback.new(neighbors: Neighbors) -> Feedback fails Problem {
     for at, other in others { mentions[other].push(Mention { step, at }) }
   }
 
-  Feedback { weight_unit, plan, weights, mentions }
+  Feedback { weight_unit, is_two_way: neighbors.is_two_way, plan, weights, mentions }
 }
 
-// Returns none if the echoes wouldn't fade.
+// Returns none if the influence is out of range. On a two-way map, the range ends on each side
+// where the determinant is first 0. On any other, it ends where the echoes stop fading.
 pub fn Feedback.factor(self, influence: F64) -> Factors? {
-  // The pivots only show that for a positive influence, and it's certain between -1 and 1.
-  if influence <= -1.0 and @eliminate(-influence) is none { return none }
+  // The pivots only show that echoes fade for a positive influence. It's certain between -1 and 1.
+  if not @is_two_way and influence <= -1.0 and @eliminate(-influence) is none { return none }
   @eliminate(influence)
 }
 

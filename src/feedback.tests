@@ -40,6 +40,17 @@ test "there are no factors if the echoes grow, whatever the determinant's sign" 
   expect one_way_ring(each(2, 3)).factor(each(-3.0, -1.01, -1.0, 1.0, 1.01)) is none
 }
 
+test "on a two-way map, there are factors until the determinant is first 0" {
+  triangle =
+    Feedback(Neighbors.mutual(3, List.filled_by(3, from => Link { from, to: (from + 1) % 3 })))
+  x = Jet.variable(each(-1.9, -1.0, 0.9))
+  expected = ((1.0 - x) * (1.0 + x / 2.0) * (1.0 + x / 2.0)).ln()
+  expect triangle.factor(x.value) is some(factors) and are_near(factors.log_determinant(), expected)
+
+  // The determinant is positive again below -2.
+  expect triangle.factor(each(-50.0, -2.01, -2.0, 1.01)) is none
+}
+
 test "along a one-way chain, any influence comes to an end" {
   chain = Feedback(Neighbors.directed(3, [Link { from: 1, to: 0 }, Link { from: 2, to: 1 }]))
   factors = chain.factor(10.0) else panic("there are no echoes")

@@ -65,9 +65,12 @@ fn reach(feedback: Feedback, misfit: Misfit) -> F64 {
   // under 2 for each place, which can't make up for that.
   hopeless = 3.0 * (misfit.least / misfit.growth + misfit.least_at * misfit.least_at).sqrt()
 
-  // Averaged weights stop fading at 1, so the first try is usually enough.
+  // A two-way map's range may be longer below 0, which matters if the residuals shrink that way.
+  side = if feedback.is_two_way and misfit.least_at < 0.0 { -1.0 } else { 1.0 }
+
+  // Averaged weights stop fading at 1, so the first try is often enough.
   var distance = 1.1
-  while distance < hopeless and feedback.factor(distance) is not none { distance *= 2.0 }
+  while distance < hopeless and feedback.factor(side * distance) is not none { distance *= 2.0 }
   distance
 }
 

@@ -33,6 +33,28 @@ pub fn invert(matrix: Matrix) -> (Matrix, F64) {
   (rows.map(row => copy row[n..]), log_determinant)
 }
 
+// The size of the largest eigenvalue, from how fast the matrix's powers grow (Gelfand's formula).
+pub fn radius(matrix: Matrix) -> F64 {
+  n = matrix.size
+  var power = copy matrix, log_radius = 0.0
+  for squarings in 0..50 {
+    size = sum_over(n, i => sum_over(n, j => power[i][j].abs()))
+    if size == 0.0 { return 0.0 }
+    log_radius += size.ln() / F64(2).powi(squarings)
+    power = List.filled_by(n, i => {
+      List.filled_by(n, j => sum_over(n, k => power[i][k] * power[k][j]) / (size * size))
+    })
+  }
+
+  log_radius.exp()
+}
+
+// The first influence below 0 that makes I - influence * W singular, if W's eigenvalues are real.
+pub fn two_way_limit(weights: Matrix) -> F64 {
+  largest = radius(weights)
+  1.0 / (largest * (1.0 - radius(feedback(weights, 1.0 / largest))))
+}
+
 // The parameters are the influence, the noise's deviation, and a coefficient for each column.
 pub data Plain { weights: Matrix, values: List<F64>, columns: Matrix }
 
@@ -48,6 +70,16 @@ pub fn Plain.log_likelihood(self, parameters: [F64]) -> F64 {
   residuals = @residuals(parameters)
   invert(feedback(@weights, parameters[0])).1
     - sum_over(residuals.size, i => (tau * variance).ln() + residuals[i].powi(2) / variance) / 2.0
+}
+
+// The log likelihood of an influence, with the coefficients and the noise that are best for it.
+pub fn Plain.profile(self, influence: F64) -> F64 {
+  own_part = times(feedback(@weights, influence), @values)
+  products = @columns.map(column => times(@columns, column))
+  coefficients = times(invert(products).0, times(@columns, own_part))
+  residuals = @residuals([influence, 0.0] + coefficients)
+  noise = (sum_over(residuals.size, i => residuals[i].powi(2)) / F64(residuals.size)).sqrt()
+  @log_likelihood([influence, noise] + coefficients)
 }
 
 // The inverse of the observed information.

@@ -1,9 +1,9 @@
 import moran { Estimate, Fit, Link, Model, Neighbors, Weighting }
 import random { Rng }
 import ./dense { Plain }
-import ./maps { Matrix, sum_over }
+import ./maps { Matrix, Sample, sum_over }
 
-// A small map with one-way links, and values that come from the model with two predictors.
+// A small map, and values that come from the model with two predictors.
 data Case { neighbors: Neighbors, predictors: Matrix, plain: Plain }
 
 fn random_case(seed: Int, weighting: Weighting, model: Model) -> Case {
@@ -11,6 +11,36 @@ fn random_case(seed: Int, weighting: Weighting, model: Model) -> Case {
   sample = maps.random_map(16, 0.15, weighting, edit rng)
   predictors: Matrix = [maps.noise(16, edit rng), maps.noise(16, edit rng)]
   influence = (rng.float() - 0.4) * if weighting is :average { 1.0 } else { 0.1 }
+  case_of(sample, predictors, influence, model, edit rng)
+}
+
+// The influence is this share of the way from where the echoes stop fading to the lower limit.
+fn two_way_case(seed: Int, weighting: Weighting, model: Model, share: F64) -> Case {
+  var rng = random.new(seed)
+  links = maps.both_ways(maps.random_pairs(16, 0.3 + 0.5 * rng.float(), edit rng))
+  sample = maps.sample_of(16, links, weighting)
+  predictors: Matrix = [maps.noise(16, edit rng), maps.noise(16, edit rng)]
+  influence =
+    share * dense.two_way_limit(sample.weights) - (1.0 - share) / dense.radius(sample.weights)
+  case_of(sample, predictors, influence, model, edit rng)
+}
+
+// The first five are one-way maps. The rest are two-way, with echoes that don't fade.
+fn fixed_case(number: Int, weighting: Weighting, model: Model) -> Case {
+  if number < 5 {
+    random_case(number, weighting, model)
+  } else {
+    two_way_case(number, weighting, model, 0.5)
+  }
+}
+
+fn case_of(
+  sample: Sample,
+  take predictors: Matrix,
+  influence: F64,
+  model: Model,
+  edit rng: Rng,
+) -> Case {
   pushes =
     List.filled_by(16, i => 1.0 + 2.0 * predictors[0][i] - predictors[1][i] + 0.3 * rng.normal())
   values = dense.times(dense.invert(dense.feedback(sample.weights, influence)).0, pushes)
@@ -52,7 +82,7 @@ fn estimates_of(fit: Fit) -> List<Estimate> {
 
 test "the fit is a peak of the textbook's likelihood, whose curvature gives its errors" {
   model = each(Model.all)
-  Case { neighbors, predictors, plain } = random_case(each(0..5), each(Weighting.all), model)
+  Case { neighbors, predictors, plain } = fixed_case(each(0..7), each(Weighting.all), model)
   fit = moran.fit(neighbors, plain.values, predictors, model)
   estimates = estimates_of(fit)
   parameters = estimates.map(estimate => estimate.value)
@@ -102,7 +132,7 @@ fn predict(echoes: Matrix, columns: Matrix, parameters: [F64]) -> List<F64> {
 
 test "the effects are what happens in the fitted model when a predictor is raised" {
   model = each(Model.all)
-  case = random_case(each(0..5), each(Weighting.all), model)
+  case = fixed_case(each(0..7), each(Weighting.all), model)
   fit = moran.fit(case.neighbors, case.plain.values, case.predictors, model)
   parameters = estimates_of(fit).map(estimate => estimate.value)
   covariance = case.plain.covariance(parameters)
@@ -130,11 +160,31 @@ test "the effects are right on any map that has a fit" (
     return
   }
 
+  case.expect_effects(model, fit)
+}
+
+fn Case.expect_effects(self, model: Model, fit: Fit) {
   parameters = estimates_of(fit).map(estimate => estimate.value)
-  expect fit.log_likelihood.is_near(case.plain.log_likelihood(parameters), 1e-8)
+  expect fit.log_likelihood.is_near(@plain.log_likelihood(parameters), 1e-8)
   for kind, estimate in [fit.effects[1].direct, fit.effects[1].spillover, fit.effects[1].total] {
-    expected = case.experiment(model, 1, parameters)[kind]
+    expected = @experiment(model, 1, parameters)[kind]
     expect estimate.value.is_near(expected, 1e-8 * max(1.0, expected.abs()))
+  }
+}
+
+test "a two-way map gets the most likely influence in its whole range, and the right effects" (
+  seed: u32,
+  weighting: Weighting,
+  model: Model,
+) {
+  case = two_way_case(seed, weighting, model, each(-1.0, 0.5, 0.99, 1.2))
+  fit = moran.fit(case.neighbors, case.plain.values, case.predictors, model)
+  case.expect_effects(model, fit)
+
+  (low, high) = (dense.two_way_limit(case.plain.weights), 1.0 / dense.radius(case.plain.weights))
+  expect low < fit.influence.value < high
+  for step in 1..40 {
+    expect fit.log_likelihood >= case.plain.profile(low + (high - low) * F64(step) / 40.0) - 1e-9
   }
 }
 
@@ -256,7 +306,9 @@ test "a model that has no answer is refused" {
   expect moran.fit(grid, y, [dense.times(weights, x), x], :durbin) fails :redundant_predictor(1)
 
   stripes = List.filled_by(36, cell => F64(cell % 2) + 0.01 * rng.normal())
-  expect moran.fit(maps.grid(6, :sides_and_corners), stripes, []) fails :runaway_influence
+  links = moran.grid_links(6, 6, :sides_and_corners)
+  expect moran.fit(Neighbors.directed(36, links), stripes, []) succeeds
+  expect moran.fit(Neighbors.directed(36, links[1..]), stripes, []) fails :runaway_influence
 }
 
 expect Estimate { value: -3.92, standard_error: 2.0 }.p_value().is_near(0.05, 1e-5)

@@ -25,6 +25,36 @@ pub fn random_map(size: Size, density: F64, weighting: Weighting, edit rng: Rng)
   sample_of(size, links, weighting)
 }
 
+// Links of uneven weights, each listed from one end. Places 0 and 1 are always a pair.
+pub fn random_pairs(size: Size, density: F64, edit rng: Rng) -> List<Link> {
+  var pairs = List<Link>()
+  for to in 0..size {
+    for from in 0..to {
+      if to == 1 or rng.chance(density) {
+        pairs.push(Link { from, to, weight: F64(rng.between(1, 4)) / 10.0 })
+      }
+    }
+  }
+
+  pairs
+}
+
+pub fn both_ways(pairs: [Link]) -> List<Link> {
+  pairs.flat_map(link => [link, Link { ..link, from: link.to, to: link.from }])
+}
+
+// Links each pair within a class, from both ends.
+pub fn classes(count: Size, size: Size) -> List<Link> {
+  var links = List<Link>()
+  for from in 0..count * size {
+    for to in 0..count * size {
+      if from != to and from / size == to / size { links.push(Link { from, to }) }
+    }
+  }
+
+  links
+}
+
 pub fn sample_of(size: Size, links: [Link], weighting: Weighting) -> Sample {
   var weights = List.filled(size, List.filled(size, 0.0))
   for link in links { weights[link.from][link.to] = link.weight }
