@@ -13,6 +13,9 @@ const scan_intervals = 8
 // The search stops when it's within this many standard errors of a peak.
 const precision = 1e-7
 
+// Rounding may seem to move a peak by this share of its influence.
+const blur = 1e-12
+
 // How the sum of squared residuals depends on the influence.
 pub data Misfit { place_count: Size, least: F64, least_at: F64, growth: F64 }
 
@@ -81,16 +84,15 @@ fn rises_at(feedback: Feedback, misfit: Misfit, influence: F64) -> Bool {
 
 // Newton's method, which falls back on halving the range whenever it would leave it.
 fn climb(feedback: Feedback, misfit: Misfit, from: F64, to: F64) -> Climb {
-  var low = from, high = to, influence = (from + to) / 2.0, height = -F64.infinity()
+  var low = from, high = to, influence = (from + to) / 2.0
+  var latest: Peak? = none
   while low < influence < high {
     var next = influence
     if take feedback.factor(influence) is some(factors) {
       log_likelihood = log_likelihood_at(misfit, influence, factors)
-      if is_peak(influence, log_likelihood) {
-        return :peak(Peak { influence, log_likelihood, factors })
-      }
+      latest = Peak { influence, log_likelihood, factors }
+      if is_peak(influence, log_likelihood) { break }
 
-      height = log_likelihood.value
       next -= log_likelihood.slope / log_likelihood.curvature
       if log_likelihood.slope > 0.0 { low = influence } else { high = influence }
     } else if influence < 0.0 {
@@ -102,7 +104,11 @@ fn climb(feedback: Feedback, misfit: Misfit, from: F64, to: F64) -> Climb {
     influence = if low < next < high { next } else { (low + high) / 2.0 }
   }
 
-  :edge(height)
+  // The range may have closed in on a peak that's too sharp for its slope to round to 0.
+  last = take latest else return :edge(-F64.infinity())
+  Jet { value, slope, curvature } = last.log_likelihood
+  is_near = slope.abs() < -curvature * blur * last.influence.abs()
+  if is_near or is_peak(last.influence, last.log_likelihood) { :peak(last) } else { :edge(value) }
 }
 
 fn is_peak(influence: F64, log_likelihood: Jet) -> Bool {

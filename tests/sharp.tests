@@ -31,11 +31,13 @@ test "a best fit is found however near it is to a limit where the determinant is
   neighbors = Neighbors.directed(3 * size, links_of(groups, size, edit rng))
 
   // In each group, the first place has one value and the rest have another. Together they make a
-  // pattern that the limit would fit exactly.
+  // pattern that the limit would fit exactly. It's blurred both within the groups and between them.
   lower = if groups is :classes { 1.0 - F64(size) } else { -1.0 }
   (limit, blur) = (each(lower, 1.0), each(1e-6, 1e-8, 1e-9))
   values = List.filled_by(3 * size, place => {
-    F64(place / size + 1) * (if place % size == 0 { limit } else { 1.0 }) + blur * rng.normal()
+    (group, member) = (F64(place / size + 1), place % size)
+    pattern = group * if member == 0 { limit } else { 1.0 }
+    pattern + blur * (group + F64(member % 2) + 0.5 * rng.float())
   })
 
   expect 0.0 < 1.0 - moran.fit(neighbors, values, []).influence.value / limit < 100.0 * blur
