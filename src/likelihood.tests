@@ -1,3 +1,4 @@
+import math
 import random
 import ./neighbors { Link, Neighbors }
 
@@ -30,6 +31,59 @@ test "the search agrees with trying every thousandth" (seed: u32) {
   }
 
   expect ring_likelihood(misfit, peak.influence) >= ring_likelihood(misfit, best) - 1e-12
+}
+
+// A one-way loop whose links all have one weight.
+data Loop { length: Size, weight: F64 }
+
+fn separate(loops: [Loop]) -> Feedback {
+  var links = List<Link>()
+  for Loop { length, weight } in loops {
+    first = links.size
+    for at in 0..length {
+      links.push(Link { from: first + at, to: first + (at + 1) % length, weight })
+    }
+  }
+
+  Feedback(Neighbors.directed(links.size, links, :as_given))
+}
+
+fn loops_likelihood(loops: [Loop], misfit: Misfit, influence: F64) -> F64 {
+  squares = misfit.least + misfit.growth * (influence - misfit.least_at).powi(2)
+  math.sum_of(loops, one => (1.0 - (influence * one.weight).powi(one.length)).ln())
+    - F64(misfit.place_count) / 2.0 * squares.ln()
+}
+
+// A long odd loop makes a narrow rise at the edge. A long even one, a little lighter or heavier,
+// turns that into a narrow peak.
+test "the search finds the highest peak of several loops, however narrow" (seed: u32) {
+  var rng = random.new(seed)
+  var loops = List.filled(rng.between(1, 4), Loop {
+    length: 2 * rng.between(1, 20) + 1,
+    weight: 1.0 - 0.03 * rng.float(),
+  })
+
+  loops.push(Loop { length: rng.between(2, 150), weight: 1.0 })
+  feedback = separate(loops)
+
+  for _ in 0..10 {
+    misfit = Misfit {
+      place_count: loops.sum(one => one.length),
+      least: (2.0 * rng.normal()).exp(),
+      least_at: -1.0 + 0.3 * rng.normal(),
+      growth: 1.0,
+    }
+
+    heights =
+      List.filled_by(2_000, at => loops_likelihood(loops, misfit, F64(at - 1_000) / 1_000.0))
+    peak = maximize(feedback, misfit) catch problem {
+      expect problem == :runaway_influence and heights.all(height => height <= heights[0])
+      continue
+    }
+
+    found = loops_likelihood(loops, misfit, peak.influence)
+    expect peak.influence > -1.0 and heights.all(height => height <= found + 1e-9)
+  }
 }
 
 test "a peak isn't the answer if the likelihood is higher at the edge" {

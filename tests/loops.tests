@@ -1,5 +1,8 @@
 // With one-way links, the likelihood can have several peaks and dips below 0.
-import moran { Link, Neighbors }
+import moran { Link, Model, Neighbors, Weighting }
+import random { Rng }
+import ./dense { Plain }
+import ./maps { Matrix, Sample }
 
 fn loop_of(weights: [Int]) -> Neighbors {
   links = List.filled_by(weights.size, from => Link {
@@ -21,4 +24,52 @@ test "a shallow peak is the answer if it's more likely than the edge" {
 test "a peak isn't the answer if the likelihood rises above it just before the edge" {
   values = [4, 0, -10, 1, -5, 4, -4].map(value => F64(value))
   expect moran.fit(loop_of([4, 1, 2, 4, 4, 4, 4]), values, []) fails :runaway_influence
+}
+
+// One or two loops of odd length. A few more links make shortcuts, bridges and a tail.
+fn tangle(weighting: Weighting, edit rng: Rng) -> Sample {
+  var ends = Set<(Int, Int)>(), size = 0
+  for _ in 0..rng.between(1, 2) {
+    length = 2 * rng.between(2, 5) + 1
+    for at in 0..length { ends.add((size + at, size + (at + 1) % length)) }
+    size += length
+  }
+
+  if rng.chance(0.3) {
+    ends.add((size, 0))
+    size += 1
+  }
+
+  for _ in 0..rng.below(3) { ends.add((rng.below(size), rng.below(size))) }
+  links = ends.keys()
+    .filter(((from, to)) => from != to)
+    .map(((from, to)) => Link { from, to, weight: F64(rng.between(1, 4)) })
+  maps.sample_of(size, links, weighting)
+}
+
+test "on one-way loops, no influence in the range is more likely than the answer" (
+  seed: u32,
+  weighting: Weighting,
+  model: Model,
+) {
+  var rng = random.new(seed)
+  Sample { neighbors, weights } = tangle(weighting, edit rng)
+  size = weights.size
+  predictor = maps.noise(size, edit rng)
+  var columns: Matrix = [List.filled(size, 1.0), predictor]
+  if model is :durbin { columns.push(dense.times(weights, predictor)) }
+
+  edge = -(1.0 - 1e-9) / dense.radius(weights)
+  (echoes, _) = dense.invert(dense.feedback(weights, edge * (1.0 - 0.6 * rng.float())))
+  values = dense.times(echoes, maps.noise(size, edit rng))
+  plain = Plain { weights, values, columns }
+  heights = List.filled_by(120, step => plain.profile(edge * (1.0 - F64(step) / 60.0)))
+  fit = moran.fit(neighbors, values, [predictor], model) catch problem {
+    expect problem == :runaway_influence and heights.all(height => height <= heights[0])
+    return
+  }
+
+  expect fit.influence.value.abs() < -edge
+  expect fit.log_likelihood.is_near(plain.profile(fit.influence.value), 1e-8)
+  expect heights.all(height => height <= fit.log_likelihood + 1e-9)
 }
