@@ -64,6 +64,9 @@ pub fn Feedback.factor(self, influence: F64) -> Factors? {
   @eliminate(influence)
 }
 
+// The pivots, if they're all positive. Below 0, that doesn't show that the influence is in range.
+pub fn Feedback.pivots(self, influence: F64) -> List<Jet>? { (try @eliminate(influence)).pivots }
+
 fn Feedback.eliminate(self, influence: F64) -> Factors? {
   rate = Jet.variable(influence)
   var pivots = List<Jet>(), entries = List<List<Entries>>()

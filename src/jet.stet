@@ -27,6 +27,11 @@ pub fn Jet.ln(self) -> Jet {
   Jet { value: @value.ln(), slope, curvature: @curvature / @value - slope * slope }
 }
 
+// The value this far along the parabola that has these derivatives.
+pub fn Jet.ahead(self, distance: F64) -> F64 {
+  @value + distance * (@slope + distance * @curvature / 2.0)
+}
+
 pub fn sum(terms: [Jet]) -> Jet {
   var total = Jet(0)
   for term in terms { total += term }

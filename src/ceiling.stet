@@ -1,0 +1,51 @@
+// Upper bounds on the determinant of I - influence * W, at the negative influences between and
+// beyond those that have been tried. They hold on any map, while the echoes fade.
+//
+// A ceiling is a parabola that starts from a probe. It's never under the pivots' geometric mean, as
+// a multiple of that mean at the probe.
+import parallel
+import ./feedback { Feedback }
+import ./jet { Jet }
+
+// The pivots at an influence of 0 or less, and at its mirror image above 0.
+pub type Probe {
+  pub readonly influence: F64,
+  pub readonly log_determinant: Jet,
+  pivots: List<Jet>,
+  mirrored: List<Jet>,
+}
+
+// Returns none if the echoes wouldn't fade, or would grow too large for a float first.
+pub fn probe(feedback: Feedback, influence: F64) -> Probe? {
+  (below, above) =
+    parallel.both_complete(() => feedback.pivots(influence), () => feedback.pivots(-influence))
+  (pivots, mirrored) = (try below, try above)
+  if not mirrored.all(pivot => pivot.curvature.is_finite()) { return none }
+  Probe { influence, log_determinant: jet.sum(pivots.map(pivot => pivot.ln())), pivots, mirrored }
+}
+
+// A ceiling that holds as far as the other probe.
+//
+// A geometric mean is at most the plain mean, so it's enough to limit each pivot's curvature. A
+// pivot is 1 less a sum over loops, each a positive weight times a power of the influence. Below 0
+// those terms pull both ways, but above 0 they all pull together. So between two probes, a
+// pivot's curvature can't travel further, up and down, than its mirror image's does.
+pub fn Probe.ceiling_toward(self, other: Probe) -> Jet {
+  var sum = 0.0
+  for step, pivot in @pivots {
+    travel = (@mirrored[step].curvature - other.mirrored[step].curvature).abs()
+    sum += (pivot.curvature + other.pivots[step].curvature + travel) / 2.0 / pivot.value
+  }
+
+  count = F64(@pivots.size)
+  Jet { value: 1.0, slope: @log_determinant.slope / count, curvature: sum / count }
+}
+
+// A ceiling that holds from here to the lower edge of the range, wherever that is.
+//
+// The determinant has a factor of 1 - influence * eigenvalue for each place. None grows faster than
+// that of the largest eigenvalue, which is at most 1, and at most one over the distance from 0.
+pub fn Probe.ceiling_beyond(self) -> Jet {
+  distance = -@influence
+  Jet { value: 1.0, slope: -1.0 / (max(1.0, distance) + distance) }
+}
