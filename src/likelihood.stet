@@ -1,20 +1,23 @@
 // Finds the most likely influence. The coefficients and the noise that are best for a given
 // influence have closed forms, so this is a search along one line.
+//
+// The likelihood grows with the pivots' geometric mean, divided by the noise. The noise is convex
+// in the influence, so there's only one peak wherever that mean is concave. It is on a two-way map,
+// whose eigenvalues are real, and it is above 0 on any map. The rest needs a survey.
 import math { tau }
-import parallel
+import ./ceiling { Probe }
 import ./feedback { Factors, Feedback }
 import ./jet { Jet }
 import ./problem { Problem }
-
-// With one-way links the likelihood can have several peaks, so the search starts by scanning this
-// many intervals on each side of 0.
-const scan_intervals = 8
 
 // The search stops when it's within this many standard errors of a peak.
 const precision = 1e-7
 
 // Rounding may seem to move a peak by this share of its influence.
 const blur = 1e-12
+
+// The survey doesn't look for a gain in the log likelihood that's under this much for each place.
+const negligible = 1e-12
 
 // How the sum of squared residuals depends on the influence.
 pub data Misfit { place_count: Size, least: F64, least_at: F64, growth: F64 }
@@ -26,40 +29,23 @@ pub fn Misfit.noise_variance(self, influence: F64) -> Jet {
 
 pub data Peak { influence: F64, log_likelihood: Jet, factors: Factors }
 
-// Where a climb ended: on a peak, or still rising at the edge of its range.
-type Climb = peak(Peak) | edge(F64)
-
 pub fn maximize(feedback: Feedback, misfit: Misfit) -> Peak fails Problem {
-  step = reach(feedback, misfit) / F64(scan_intervals)
-  points = List.filled_by(2 * scan_intervals + 1, at => F64(at - scan_intervals) * step)
+  reach = reach(feedback, misfit)
+  if feedback.is_two_way { return climb(feedback, misfit, 0.0, reach) }
 
-  // The two ends are out of range, so uphill is inward from both.
-  rises = parallel.filled_by(points.size, at => {
-    at == 0 or (at < points.size - 1 and rises_at(feedback, misfit, points[at]))
-  })
-
-  var best = Climb.edge(-F64.infinity())
-  for at in 1..points.size {
-    if rises[at - 1] and not rises[at] {
-      found = climb(feedback, misfit, points[at - 1], points[at])
-      if found.height() > best.height() { best = found }
-    }
+  // The determinant is 1 at 0, and falls above it. So there's a peak there only if the noise falls.
+  var survey = Survey { best_at: 0.0, best: misfit.log_likelihood(0.0, Jet(0)), reach }
+  if misfit.least_at > 0.0 {
+    above = climb(feedback, misfit, 0.0, reach)
+    survey.offer(above.influence, above.log_likelihood)
   }
 
-  :peak(peak) = take best else fail :runaway_influence
-  peak
+  survey.cover_below_zero(feedback, misfit)
+  climb(feedback, misfit, survey.best_at, survey.reach)
 }
 
-fn Climb.height(self) -> F64 {
-  match self {
-    :peak(peak) => peak.log_likelihood.value
-    :edge(height) => height
-  }
-}
-
-fn log_likelihood_at(misfit: Misfit, influence: F64, factors: Factors) -> Jet {
-  factors.log_determinant()
-    - ((misfit.noise_variance(influence) * tau).ln() + 1.0) * (F64(misfit.place_count) / 2.0)
+fn Misfit.log_likelihood(self, influence: F64, log_determinant: Jet) -> Jet {
+  log_determinant - ((@noise_variance(influence) * tau).ln() + 1.0) * (F64(@place_count) / 2.0)
 }
 
 // Returns a distance from 0 that the answer is within.
@@ -77,38 +63,99 @@ fn reach(feedback: Feedback, misfit: Misfit) -> F64 {
   distance
 }
 
-fn rises_at(feedback: Feedback, misfit: Misfit, influence: F64) -> Bool {
-  factors = feedback.factor(influence) else return influence < 0.0
-  log_likelihood_at(misfit, influence, factors).slope > 0.0
+// The most likely influence so far, and a distance from 0 that the answer is within.
+type Survey { best_at: F64, best: Jet, reach: F64 }
+
+// Some negative influences that haven't been ruled out. With no outer probe, they go on to the
+// edge.
+type Stretch { inner: Frozen<Probe>, outer: Frozen<Probe>? }
+
+fn Survey.offer(edit self, influence: F64, log_likelihood: Jet) {
+  if log_likelihood.value > @best.value { (@best_at, @best) = (influence, log_likelihood) }
 }
 
-// Newton's method, which falls back on halving the range whenever it would leave it.
-fn climb(feedback: Feedback, misfit: Misfit, from: F64, to: F64) -> Climb {
-  var low = from, high = to, influence = (from + to) / 2.0
-  var latest: Peak? = none
-  while low < influence < high {
-    var next = influence
-    if take feedback.factor(influence) is some(factors) {
-      log_likelihood = log_likelihood_at(misfit, influence, factors)
-      latest = Peak { influence, log_likelihood, factors }
-      if is_peak(influence, log_likelihood) { break }
-
-      next -= log_likelihood.slope / log_likelihood.curvature
-      if log_likelihood.slope > 0.0 { low = influence } else { high = influence }
-    } else if influence < 0.0 {
-      low = influence
+// Splits the range below 0 until no stretch of it could hold anything better than the best.
+fn Survey.cover_below_zero(edit self, feedback: Feedback, misfit: Misfit) {
+  origin = ceiling.probe(feedback, 0.0) else panic("0 is always in range")
+  var stretches = Deque<Stretch>()
+  stretches.push_back(Stretch { inner: Frozen.of(origin), outer: none })
+  while stretches.pop_front() is some(Stretch { inner, outer }) {
+    (low, high) = (outer?.influence else -@reach, inner.influence)
+    is_open = if outer is some(other) {
+      @may_lose(misfit, inner, inner.ceiling_toward(other), low)
+        and @may_lose(misfit, other, other.ceiling_toward(inner), high)
     } else {
-      high = influence
+      @may_lose(misfit, inner, inner.ceiling_beyond(), low)
     }
 
-    influence = if low < next < high { next } else { (low + high) / 2.0 }
+    influence = step_between(low, high, @best_at, @best)
+    if not (is_open and low < influence < high) { continue }
+
+    if take ceiling.probe(feedback, influence) is some(probe) {
+      @offer(influence, misfit.log_likelihood(influence, probe.log_determinant))
+      middle = Frozen.of(probe)
+      stretches.push_back(Stretch { inner: middle, outer })
+      stretches.push_back(Stretch { inner, outer: middle })
+    } else {
+      @reach = min(@reach, -influence)
+      stretches.push_back(Stretch { inner, outer: none })
+    }
+  }
+}
+
+// Whether the ceiling leaves room for something better than the best, between the probe and `end`.
+fn Survey.may_lose(self, misfit: Misfit, probe: Probe, ceiling: Jet, end: F64) -> Bool {
+  // The ceiling's square is under this parabola, and the noise's variance is a parabola too.
+  span = end - probe.influence
+  steepest = max(ceiling.slope.abs(), (ceiling.slope + span * ceiling.curvature / 2.0).abs())
+  square = Jet {
+    value: 1.0,
+    slope: 2.0 * ceiling.slope,
+    curvature: 2.0 * (ceiling.curvature + steepest * steepest),
+  }
+
+  // To beat the best, the square has to be more than this multiple of the variance.
+  variance = misfit.noise_variance(probe.influence)
+  lead = @best.value - misfit.log_likelihood(probe.influence, probe.log_determinant).value
+  multiple = (2.0 * (lead / F64(misfit.place_count) + negligible)).exp() / variance.value
+
+  excess = square - variance * multiple
+  turn = -excess.slope / excess.curvature
+  [span, if 0.0 < turn / span < 1.0 { turn } else { span }].any(distance => {
+    square.ahead(distance) > multiple * misfit.noise_variance(probe.influence + distance).value
+  })
+}
+
+// Goes uphill from `start` to a peak, and fails if it's still rising at the edge of the range.
+fn climb(feedback: Feedback, misfit: Misfit, start: F64, reach: F64) -> Peak fails Problem {
+  var low = -reach, high = reach, influence = start
+  var latest: Peak? = none
+  while low < influence < high {
+    if take feedback.factor(influence) is some(factors) {
+      log_likelihood = misfit.log_likelihood(influence, factors.log_determinant())
+      here = Peak { influence, log_likelihood, factors }
+      if is_peak(influence, log_likelihood) { return here }
+
+      latest = here
+      if log_likelihood.slope > 0.0 { low = influence } else { high = influence }
+      influence = step_between(low, high, influence, log_likelihood)
+    } else {
+      if influence < 0.0 { low = influence } else { high = influence }
+      influence = (low + high) / 2.0
+    }
   }
 
   // The range may have closed in on a peak that's too sharp for its slope to round to 0.
-  last = take latest else return :edge(-F64.infinity())
-  Jet { value, slope, curvature } = last.log_likelihood
-  is_near = slope.abs() < -curvature * blur * last.influence.abs()
-  if is_near or is_peak(last.influence, last.log_likelihood) { :peak(last) } else { :edge(value) }
+  last = take latest else fail :runaway_influence
+  Jet { slope, curvature, .. } = last.log_likelihood
+  if not (slope.abs() < -curvature * blur * last.influence.abs()) { fail :runaway_influence }
+  last
+}
+
+// Newton's step from an influence, or the middle of the range if that step would be outside it.
+fn step_between(low: F64, high: F64, from: F64, log_likelihood: Jet) -> F64 {
+  next = from - log_likelihood.slope / log_likelihood.curvature
+  if low < next < high { next } else { (low + high) / 2.0 }
 }
 
 fn is_peak(influence: F64, log_likelihood: Jet) -> Bool {

@@ -88,7 +88,7 @@ test "the search finds the highest peak of several loops, however narrow" (seed:
 
 test "a peak isn't the answer if the likelihood is higher at the edge" {
   misfit = Misfit { place_count: 3, least: 4.0, least_at: 0.2, growth: 1.0 }
-  expect rises_at(one_way_ring(3), misfit, 0.0)
+  expect climb(one_way_ring(3), misfit, 0.0, 1.1).influence > 0.0
   expect maximize(one_way_ring(3), misfit) fails :runaway_influence
 }
 
