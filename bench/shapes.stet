@@ -1,6 +1,6 @@
 // Times `fit` on networks with hubs. Their factors are about as sparse as those of a plain row of
 // places, so it exits with 1 if one takes far longer than the row.
-import moran { Link, Neighbors }
+import moran { Link, Neighbors, Weighting }
 import random
 
 const place_count = 200_000
@@ -8,16 +8,21 @@ const place_count = 200_000
 // How the places other than the hubs are linked to each other.
 type Rim = apart | in_pairs | in_a_row
 
-fn main() -> u8 {
-  row = time_fit(moran.grid_links(1, place_count))
-  Console.print("a row: {row}")
+// With one-way weights, a link has another weight on its way back, so the search has more to do.
+type Weights = mutual | one_way(Weighting)
 
+fn main() -> u8 {
   var is_slow = false
-  for rim in Rim.all {
-    for hub_count in [1, 3] {
-      took = time_fit(links_around(hub_count, rim))
-      Console.print("hubs: {hub_count}, others: {rim.name}, time: {took}")
-      if took > row * 25 { is_slow = true }
+  for weights in [Weights.mutual, :one_way(:average), :one_way(:as_given)] {
+    row = time_fit(moran.grid_links(1, place_count), weights)
+    Console.print("{weights}, a row: {row}")
+
+    for rim in Rim.all {
+      for hub_count in [1, 3] {
+        took = time_fit(links_around(hub_count, rim), weights)
+        Console.print("hubs: {hub_count}, others: {rim.name}, time: {took}")
+        if took > row * 25 { is_slow = true }
+      }
     }
   }
 
@@ -40,10 +45,19 @@ fn links_around(hub_count: Size, rim: Rim) -> List<Link> {
   links
 }
 
-fn time_fit(links: [Link]) -> Duration {
+fn time_fit(links: [Link], weights: Weights) -> Duration {
   var rng = random.new(2)
   values = List.filled_by(place_count, _ => rng.normal())
   start = Clock.monotonic()
-  _ = moran.fit(Neighbors.mutual(place_count, links), values, [])
+  neighbors = match weights {
+    :mutual => Neighbors.mutual(place_count, links)
+    :one_way(weighting) => {
+      there = links.filter(link => link.from > link.to)
+      back = there.map(link => Link { from: link.to, to: link.from, weight: 0.5 + rng.float() })
+      Neighbors.directed(place_count, there + back, weighting)
+    }
+  }
+
+  _ = moran.fit(neighbors, values, [])
   Clock.monotonic() - start
 }

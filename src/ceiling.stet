@@ -41,11 +41,19 @@ pub fn Probe.ceiling_toward(self, other: Probe) -> Jet {
   Jet { value: 1.0, slope: @log_determinant.slope / count, curvature: sum / count }
 }
 
-// A ceiling that holds from here to the lower edge of the range, wherever that is.
+// A ceiling that holds as far as `end`, or the lower edge of the range if that comes first.
 //
-// The determinant has a factor of 1 - influence * eigenvalue for each place. None grows faster than
-// that of the largest eigenvalue, which is at most 1, and at most one over the distance from 0.
-pub fn Probe.ceiling_beyond(self) -> Jet {
-  distance = -@influence
-  Jet { value: 1.0, slope: -1.0 / (max(1.0, distance) + distance) }
+// The determinant has a factor of 1 - influence * eigenvalue for each eigenvalue, which gives two
+// limits. Beside a hub few eigenvalues are large, so one of the two is far below the usual slope.
+pub fn Probe.ceiling_beyond(self, feedback: Feedback, end: F64) -> Jet {
+  (near, far, count) = (-@influence, -end, F64(@pivots.size))
+
+  // No factor grows faster than that of the largest eigenvalue, which is at most 1 and 1 / near.
+  by_rank = F64(feedback.rank_limit) / count / (max(1.0, near) + near)
+
+  // The eigenvalues add up to 0. Apart from that sum, the logarithm of each factor has a slope of
+  // at most 1.5 times the distance from 0 times the eigenvalue's squared size.
+  growth = 0.75 * feedback.squared_size * (far - near) * (far + near)
+  by_size = (growth / count).expm1() / (far - near)
+  Jet { value: 1.0, slope: -min(by_rank, by_size) }
 }

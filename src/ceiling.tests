@@ -1,18 +1,19 @@
 import random { Rng }
 import ./neighbors { Link, Neighbors, Weighting }
 
-// A one-way ring, with any number of shortcuts.
-fn random_feedback(size: Size, weighting: Weighting, edit rng: Rng) -> Feedback {
+// A one-way ring with any number of shortcuts. The other places are only linked to and from it.
+fn random_feedback(ring: Size, size: Size, weighting: Weighting, edit rng: Rng) -> Feedback {
   density = rng.float().powi(3)
-  pairs = List.filled_by(size * size, at => Link {
-    from: at / size,
-    to: at % size,
-    weight: rng.normal().exp(),
-  })
+  var links = List<Link>()
+  for from in 0..size {
+    for to in 0..size {
+      is_ring = from < ring and to == (from + 1) % ring
+      if is_ring or (from != to and min(from, to) < ring and rng.chance(density)) {
+        links.push(Link { from, to, weight: rng.normal().exp() })
+      }
+    }
+  }
 
-  links = pairs.filter(
-    link => link.to == (link.from + 1) % size or (link.to != link.from and rng.chance(density))
-  )
   Feedback(Neighbors.directed(size, links, weighting))
 }
 
@@ -26,7 +27,8 @@ fn Probe.is_over(self, ceiling: Jet, other: Probe) -> Bool {
 
 test "the determinant is never above a ceiling" (seed: u32, weighting: Weighting) {
   var rng = random.new(seed)
-  feedback = random_feedback(rng.between(2, 12), weighting, edit rng)
+  ring = rng.between(2, 12)
+  feedback = random_feedback(ring, ring + each(0, 20), weighting, edit rng)
   probes =
     List.filled_by(60, at => -F64(at) * 0.033).filter_map(influence => probe(feedback, influence))
   expect probes.size > 30
@@ -34,19 +36,19 @@ test "the determinant is never above a ceiling" (seed: u32, weighting: Weighting
   for first, inner in probes {
     last = rng.between(first, probes.size - 1)
     outer = probes[last]
-    for at in first..probes.size {
-      expect inner.is_over(inner.ceiling_beyond(), probes[at])
-      if at <= last {
-        expect inner.is_over(inner.ceiling_toward(outer), probes[at])
-        expect outer.is_over(outer.ceiling_toward(inner), probes[at])
-      }
+    for at in first..=last {
+      expect inner.is_over(inner.ceiling_beyond(feedback, outer.influence - 1e-3), probes[at])
+      expect inner.is_over(inner.ceiling_toward(outer), probes[at])
+      expect outer.is_over(outer.ceiling_toward(inner), probes[at])
     }
+
+    expect probes[first..].all(other => inner.is_over(inner.ceiling_beyond(feedback, -2.0), other))
   }
 }
 
 test "a ceiling between close probes is close to the determinant" {
   var rng = random.new(1)
-  feedback = random_feedback(9, :average, edit rng)
+  feedback = random_feedback(9, 9, :average, edit rng)
   inner = probe(feedback, -0.5) else panic("the echoes fade")
   outer = probe(feedback, -0.501) else panic("the echoes fade")
   expect inner.ceiling_toward(outer).ahead(-0.001).is_near(inner.growth_to(outer), 1e-7)

@@ -22,6 +22,10 @@ pub type Feedback {
   // W is the caller's weights divided by this, so that its heaviest row adds up to 1.
   pub readonly weight_unit: F64,
   pub readonly is_two_way: Bool,
+  // At most this many of W's eigenvalues aren't 0.
+  pub readonly rank_limit: Size,
+  // The sum of W's squared entries, which is at least that of its eigenvalues (Schur).
+  pub readonly squared_size: F64,
   plan: Plan,
   weights: List<List<Weight>>,
   mentions: List<List<Mention>>,
@@ -35,11 +39,12 @@ pub fn Feedback.new(neighbors: Neighbors) -> Feedback fails Problem {
   if weight_unit == 0.0 { fail :no_links }
 
   plan = elimination.plan(neighbors)
-  var weights = List.filled(plan.later.size, List<Weight>())
+  var weights = List.filled(plan.later.size, List<Weight>()), squared_size = 0.0
   for place, row in neighbors.rows {
     for member in row.members {
       (from, to) = (plan.step_of[place], plan.step_of[member.place])
       weight = member.share * (row.total / weight_unit)
+      squared_size += weight * weight
       if from < to {
         weights[from].push(Weight { later_step: to, upper: weight })
       } else {
@@ -53,7 +58,17 @@ pub fn Feedback.new(neighbors: Neighbors) -> Feedback fails Problem {
     for at, other in others { mentions[other].push(Mention { step, at }) }
   }
 
-  Feedback { weight_unit, is_two_way: neighbors.is_two_way, plan, weights, mentions }
+  // Every link is in the row or the column of its later step.
+  rank_limit = min(2 * mentions.count(earlier => not earlier.is_empty()), mentions.size)
+  Feedback {
+    weight_unit,
+    is_two_way: neighbors.is_two_way,
+    rank_limit,
+    squared_size,
+    plan,
+    weights,
+    mentions,
+  }
 }
 
 // Returns none if the influence is out of range. On a two-way map, the range ends on each side

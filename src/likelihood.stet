@@ -33,14 +33,20 @@ pub fn maximize(feedback: Feedback, misfit: Misfit) -> Peak fails Problem {
   reach = reach(feedback, misfit)
   if feedback.is_two_way { return climb(feedback, misfit, 0.0, reach) }
 
-  // The determinant is 1 at 0, and falls above it. So there's a peak there only if the noise falls.
-  var survey = Survey { best_at: 0.0, best: misfit.log_likelihood(0.0, Jet(0)), reach }
+  origin = ceiling.probe(feedback, 0.0) else panic("0 is always in range")
+  var survey = Survey {
+    best_at: 0.0,
+    best: misfit.log_likelihood(0.0, origin.log_determinant),
+    reach,
+  }
+
+  // Above 0 the determinant only falls, so there's a peak there only if the noise falls too.
   if misfit.least_at > 0.0 {
     above = climb(feedback, misfit, 0.0, reach)
     survey.offer(above.influence, above.log_likelihood)
   }
 
-  survey.cover_below_zero(feedback, misfit)
+  survey.cover_below_zero(feedback, misfit, origin)
   climb(feedback, misfit, survey.best_at, survey.reach)
 }
 
@@ -75,8 +81,7 @@ fn Survey.offer(edit self, influence: F64, log_likelihood: Jet) {
 }
 
 // Splits the range below 0 until no stretch of it could hold anything better than the best.
-fn Survey.cover_below_zero(edit self, feedback: Feedback, misfit: Misfit) {
-  origin = ceiling.probe(feedback, 0.0) else panic("0 is always in range")
+fn Survey.cover_below_zero(edit self, feedback: Feedback, misfit: Misfit, take origin: Probe) {
   var stretches = Deque<Stretch>()
   stretches.push_back(Stretch { inner: Frozen.of(origin), outer: none })
   while stretches.pop_front() is some(Stretch { inner, outer }) {
@@ -85,7 +90,7 @@ fn Survey.cover_below_zero(edit self, feedback: Feedback, misfit: Misfit) {
       @may_lose(misfit, inner, inner.ceiling_toward(other), low)
         and @may_lose(misfit, other, other.ceiling_toward(inner), high)
     } else {
-      @may_lose(misfit, inner, inner.ceiling_beyond(), low)
+      @may_lose(misfit, inner, inner.ceiling_beyond(feedback, low), low)
     }
 
     influence = step_between(low, high, @best_at, @best)
