@@ -73,3 +73,8 @@ test "on one-way loops, no influence in the range is more likely than the answer
   expect fit.log_likelihood.is_near(plain.profile(fit.influence.value), 1e-8)
   expect heights.all(height => height <= fit.log_likelihood + 1e-9)
 }
+
+test "the edge is refused even where the likelihood levels off as it gets there" {
+  values = [2.0, -3.0, 3.0, -2.0, 0.0]
+  expect moran.fit(loop_of([1, 1, 1, 1, 1]), values, []) fails :runaway_influence
+}
