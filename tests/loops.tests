@@ -47,7 +47,7 @@ fn tangle(weighting: Weighting, edit rng: Rng) -> Sample {
   maps.sample_of(size, links, weighting)
 }
 
-test "on one-way loops, no influence in the range is more likely than the answer" (
+test "on one-way loops, the answer is the most likely influence, and beats the edge" (
   seed: u32,
   weighting: Weighting,
   model: Model,
@@ -59,7 +59,7 @@ test "on one-way loops, no influence in the range is more likely than the answer
   var columns: Matrix = [List.filled(size, 1.0), predictor]
   if model is :durbin { columns.push(dense.times(weights, predictor)) }
 
-  edge = -(1.0 - 1e-9) / dense.radius(weights)
+  edge = -(1.0 - 1e-12) / dense.radius(weights)
   (echoes, _) = dense.invert(dense.feedback(weights, edge * (1.0 - 0.6 * rng.float())))
   values = dense.times(echoes, maps.noise(size, edit rng))
   plain = Plain { weights, values, columns }
@@ -69,7 +69,7 @@ test "on one-way loops, no influence in the range is more likely than the answer
     return
   }
 
-  expect fit.influence.value.abs() < -edge
+  expect fit.influence.value.abs() < -edge and fit.log_likelihood > heights[0] + 1e-12
   expect fit.log_likelihood.is_near(plain.profile(fit.influence.value), 1e-8)
   expect heights.all(height => height <= fit.log_likelihood + 1e-9)
 }
@@ -77,4 +77,27 @@ test "on one-way loops, no influence in the range is more likely than the answer
 test "the edge is refused even where the likelihood levels off as it gets there" {
   values = [2.0, -3.0, 3.0, -2.0, 0.0]
   expect moran.fit(loop_of([1, 1, 1, 1, 1]), values, []) fails :runaway_influence
+}
+
+// Small whole numbers often make the likelihood at the edge as flat as it can be.
+test "on equal loops, a fit is refused exactly when nothing beats the edge" (seed: u32) {
+  var rng = random.new(seed)
+  length = each(3, 5, 7)
+  size = length * rng.between(1, 3)
+  links =
+    List.filled_by(size, from => Link { from, to: from / length * length + (from + 1) % length })
+  Sample { neighbors, weights } = maps.sample_of(size, links, :average)
+  values = List.filled_by(size, place => F64(rng.below(3) + 3 * (place % 2)))
+  plain = Plain { weights, values, columns: [List.filled(size, 1.0)] }
+
+  fit = moran.fit(neighbors, values, []) catch problem {
+    expect problem == :runaway_influence
+    for step in 1..100 {
+      expect plain.profile(F64(step) / 50.0 - 1.0) < plain.profile(-1.0)
+    }
+
+    return
+  }
+
+  expect fit.log_likelihood > plain.profile(-1.0) + 1e-12
 }
