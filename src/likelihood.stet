@@ -16,7 +16,7 @@ const precision = 1e-7
 // Rounding may seem to move a peak by this share of its influence.
 const blur = 1e-12
 
-// The survey doesn't look for a gain in the log likelihood that's under this much for each place.
+// Two log likelihoods are tied if they differ by less than this much for each place.
 const negligible = 1e-12
 
 // How the sum of squared residuals depends on the influence.
@@ -72,31 +72,37 @@ fn reach(feedback: Feedback, misfit: Misfit) -> F64 {
 // The most likely influence so far, and a distance from 0 that the answer is within.
 type Survey { best_at: F64, best: Jet, reach: F64 }
 
-// Some negative influences that haven't been ruled out. With no outer probe, they go on to the
-// edge.
+// Negative influences that haven't been ruled out. With no outer probe, they go on to the edge.
 type Stretch { inner: Frozen<Probe>, outer: Frozen<Probe>? }
 
 fn Survey.offer(edit self, influence: F64, log_likelihood: Jet) {
   if log_likelihood.value > @best.value { (@best_at, @best) = (influence, log_likelihood) }
 }
 
-// Splits the range below 0 until no stretch of it could hold anything better than the best.
-fn Survey.cover_below_zero(edit self, feedback: Feedback, misfit: Misfit, take origin: Probe) {
-  var stretches = Deque<Stretch>()
+// Splits the range below 0 until no stretch of it could hold anything better than the best. Fails
+// if the best is no better than the edge. A climb couldn't tell, since the edge may be level.
+fn Survey.cover_below_zero(edit self, feedback: Feedback, misfit: Misfit, take origin: Probe)
+    fails Problem {
+  tie = negligible * F64(misfit.place_count)
+  var at_edge = -F64.infinity(), stretches = Deque<Stretch>()
   stretches.push_back(Stretch { inner: Frozen.of(origin), outer: none })
   while stretches.pop_front() is some(Stretch { inner, outer }) {
     (low, high) = (outer?.influence else -@reach, inner.influence)
-    is_open = if outer is some(other) {
-      @may_lose(misfit, inner, inner.ceiling_toward(other), low)
-        and @may_lose(misfit, other, other.ceiling_toward(inner), high)
+    is_in_doubt = if outer is some(other) {
+      misfit.may_exceed(@best.value + tie, inner, inner.ceiling_toward(other), low)
+        and misfit.may_exceed(@best.value + tie, other, other.ceiling_toward(inner), high)
     } else {
-      @may_lose(misfit, inner, inner.ceiling_beyond(feedback, low), low)
+      misfit.may_exceed(@best.value - tie, inner, inner.ceiling_beyond(feedback, low), low)
     }
 
-    influence = step_between(low, high, @best_at, @best)
-    if not (is_open and low < influence < high) { continue }
+    if not is_in_doubt { continue }
 
-    if take ceiling.probe(feedback, influence) is some(probe) {
+    influence = step_between(low, high, @best_at, @best)
+    if not (low < influence < high) {
+      if outer is none {
+        at_edge = misfit.log_likelihood(high, inner.log_determinant).value
+      }
+    } else if take ceiling.probe(feedback, influence) is some(probe) {
       @offer(influence, misfit.log_likelihood(influence, probe.log_determinant))
       middle = Frozen.of(probe)
       stretches.push_back(Stretch { inner: middle, outer })
@@ -106,10 +112,12 @@ fn Survey.cover_below_zero(edit self, feedback: Feedback, misfit: Misfit, take o
       stretches.push_back(Stretch { inner, outer: none })
     }
   }
+
+  if at_edge > @best.value - tie { fail :runaway_influence }
 }
 
-// Whether the ceiling leaves room for something better than the best, between the probe and `end`.
-fn Survey.may_lose(self, misfit: Misfit, probe: Probe, ceiling: Jet, end: F64) -> Bool {
+// Whether the ceiling lets the log likelihood pass this height, between the probe and `end`.
+fn Misfit.may_exceed(self, height: F64, probe: Probe, ceiling: Jet, end: F64) -> Bool {
   // The ceiling's square is under this parabola, and the noise's variance is a parabola too.
   span = end - probe.influence
   steepest = max(ceiling.slope.abs(), (ceiling.slope + span * ceiling.curvature / 2.0).abs())
@@ -119,15 +127,15 @@ fn Survey.may_lose(self, misfit: Misfit, probe: Probe, ceiling: Jet, end: F64) -
     curvature: 2.0 * (ceiling.curvature + steepest * steepest),
   }
 
-  // To beat the best, the square has to be more than this multiple of the variance.
-  variance = misfit.noise_variance(probe.influence)
-  lead = @best.value - misfit.log_likelihood(probe.influence, probe.log_determinant).value
-  multiple = (2.0 * (lead / F64(misfit.place_count) + negligible)).exp() / variance.value
+  // To pass the height, the square has to be more than this multiple of the variance.
+  variance = @noise_variance(probe.influence)
+  gap = height - @log_likelihood(probe.influence, probe.log_determinant).value
+  multiple = (2.0 * gap / F64(@place_count)).exp() / variance.value
 
   excess = square - variance * multiple
   turn = -excess.slope / excess.curvature
   [span, if 0.0 < turn / span < 1.0 { turn } else { span }].any(distance => {
-    square.ahead(distance) > multiple * misfit.noise_variance(probe.influence + distance).value
+    square.ahead(distance) > multiple * @noise_variance(probe.influence + distance).value
   })
 }
 
