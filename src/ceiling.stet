@@ -31,14 +31,26 @@ pub fn probe(feedback: Feedback, influence: F64) -> Probe? {
 // those terms pull both ways, but above 0 they all pull together. So between two probes, a
 // pivot's curvature can't travel further, up and down, than its mirror image's does.
 pub fn Probe.ceiling_toward(self, other: Probe) -> Jet {
-  var sum = 0.0
+  (span, count) = ((other.influence - @influence).abs(), F64(@pivots.size))
+  slope = @log_determinant.slope / count
+  var curvatures = 0.0, slope_squares = 0.0, bend_squares = 0.0, highest = 1.0
   for step, pivot in @pivots {
+    middle = (pivot.curvature + other.pivots[step].curvature) / 2.0
     travel = (@mirrored[step].curvature - other.mirrored[step].curvature).abs()
-    sum += (pivot.curvature + other.pivots[step].curvature + travel) / 2.0 / pivot.value
+    curvatures += (middle + travel / 2.0) / pivot.value
+
+    // Over the span, the pivot's slope stays within `bend` of `own_slope`, on average.
+    (own_slope, bend) =
+      (pivot.slope / pivot.value, (middle.abs() + travel / 2.0) / pivot.value * span / 2.0)
+    slope_squares += (own_slope - slope) * (own_slope - slope)
+    bend_squares += bend * bend
+    highest = max(highest, 1.0 + (own_slope.abs() + bend) * span)
   }
 
-  count = F64(@pivots.size)
-  Jet { value: 1.0, slope: @log_determinant.slope / count, curvature: sum / count }
+  // The two means are apart by at least the pivots' variance over twice the highest (Cartwright and
+  // Field). Without that, a flat peak would take thousands of probes.
+  spread = max(0.0, slope_squares.sqrt() - bend_squares.sqrt())
+  Jet { value: 1.0, slope, curvature: (curvatures - spread * spread / highest) / count }
 }
 
 // A ceiling that holds as far as `end`, or the lower edge of the range if that comes first.

@@ -47,10 +47,12 @@ test "the determinant is never above a ceiling" (seed: u32, weighting: Weighting
 }
 
 test "a ceiling between close probes is close to the determinant" {
-  var rng = random.new(1)
-  feedback = random_feedback(9, 9, :average, edit rng)
+  var rng = random.new(each(0..10))
+  feedback = random_feedback(5, 5, :average, edit rng)
   inner = probe(feedback, -0.5) else panic("the echoes fade")
-  outer = probe(feedback, -0.501) else panic("the echoes fade")
-  expect inner.ceiling_toward(outer).ahead(-0.001).is_near(inner.growth_to(outer), 1e-7)
+  outer = probe(feedback, -0.5001) else panic("the echoes fade")
+
+  // The gap shrinks with the cube of the span.
+  expect inner.ceiling_toward(outer).ahead(-0.0001).is_near(inner.growth_to(outer), 1e-11)
   expect probe(feedback, -1.001) is none
 }
