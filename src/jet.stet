@@ -1,5 +1,6 @@
 // A number together with its first two derivatives with respect to one variable. Running a
 // calculation on these gives its derivatives, with none of the error of finite differences.
+import math
 
 pub data Jet { value: F64, slope: F64 = 0.0, curvature: F64 = 0.0 }
 
@@ -33,7 +34,9 @@ pub fn Jet.ahead(self, distance: F64) -> F64 {
 }
 
 pub fn sum(terms: [Jet]) -> Jet {
-  var total = Jet(0)
-  for term in terms { total += term }
-  total
+  Jet {
+    value: math.exact_sum(terms.map(term => term.value)),
+    slope: math.exact_sum(terms.map(term => term.slope)),
+    curvature: math.exact_sum(terms.map(term => term.curvature)),
+  }
 }
