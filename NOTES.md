@@ -33,6 +33,7 @@ None.
 - A map is two-way if every link of positive weight has a reverse of exactly the same weight as given, before any averaging.
 - On a two-way map, the influence lies strictly between the first values on each side of 0 at which the model has no single solution. On any other map, it may go only as far below 0 as above, and a best fit at that edge is refused.
 - An influence counts as no more likely than the edge unless its log likelihood is higher by 1e-12 for each place.
+- Where long one-way chains would multiply a change by more than a float can hold, the search may take that for the edge of the range.
 - `fit` refuses an exact fit, too few places, and a predictor that's constant or a mix of earlier ones.
 - A fit or a mix counts as exact if it's off by no more than 1e-11 of the column's size, plus 1e-14 of the size of all the terms that make it up.
 - Standard errors come from the observed information, and the effects' from the delta method.

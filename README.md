@@ -100,7 +100,9 @@ A coefficient isn't a predictor's effect here, because a change echoes through t
 The influence stays below the first value above 0 at which the model has no single solution. With averaged weights that's 1, unless one-way links lead from everywhere to isolated places. How far it may go below 0 depends on the map:
 
 - **A two-way map** is one where every link has a reverse of exactly the same weight, as given. That's every `mutual` map, and a `directed` one that lists each link from both ends. There the influence stays above the first value below 0 at which the model has no single solution. For classes of 4 with averaged weights that's -3, and for classes of 30 it's -29. There's always a best fit inside this range.
-- **On any other map,** it may go only as far below 0 as above, which is as far as its echoes fade. If that lower edge is more likely than any influence inside, `fit` fails with `:runaway_influence`.
+- **On any other map,** it may go only as far below 0 as above, which is as far as its echoes fade. If no influence inside is more likely than that lower edge, `fit` fails with `:runaway_influence`.
+
+`fit` returns the most likely influence in the range, even where one-way loops give the likelihood several peaks. Log likelihoods within 1e-12 for each place count as tied. A higher peak can be missed on only one kind of map: one with long one-way chains, where the influence would multiply a change by more than a float can hold, about 1e308. The search may take that point for the edge.
 
 With only a few groups, such as classes, the influence's standard error is rough, however many places each group has. So are the p-values that depend on it.
 
@@ -110,16 +112,16 @@ These times are from [bench/main.stet](bench/main.stet) on four cores, for grids
 
 | Places | `overall` | `local` | `fit` | Memory |
 |-:|-:|-:|-:|-:|
-| 1,000 | 0.03 s | 0.03 s | 0.02 s | 13 MB |
-| 10,000 | 0.3 s | 0.3 s | 0.6 s | 90 MB |
-| 100,000 | 3 s | 5 s | 22 s | 1.1 GB |
+| 1,000 | 0.03 s | 0.03 s | 0.02 s | 6 MB |
+| 10,000 | 0.3 s | 0.3 s | 0.5 s | 60 MB |
+| 100,000 | 3 s | 5 s | 19 s | 0.7 GB |
 
 `local` can cost much more. A place that's declared alone, or with `:bonferroni`, needs 2 × `enough_matches` × places ÷ `level` reshuffles, and each deals a value to all of its neighbors. Each of these took about a minute, and the time falls in step with `enough_matches`:
 - `:bonferroni` on 10,000 places.
 - One significant hub with 1,000 neighbors, among 10,000 places, with the default options.
 - A `level` of 0.00001 on 400 places.
 
-On a network with no geography, `fit` grows with the cube of the size: 3,000 places with five random links each took about a minute. A few hubs don't slow it much, which [bench/shapes.stet](bench/shapes.stet) checks.
+On a network with no geography, `fit` grows with the cube of the size: 3,000 places with five random links each took about a minute. A few hubs don't slow it much, which [bench/shapes.stet](bench/shapes.stet) checks. On a map that isn't two-way, a best fit at the lower edge, or a very flat one near it, takes several times as long as usual.
 
 ## What's proved, and what's tested
 
@@ -128,6 +130,7 @@ The proofs are about calls that return, and assume the claims of Stet's own libr
 **Neighbors**
 - Proved: a place's neighbors are exactly those that a link of positive weight joins it to, one way with `directed` and either way with `mutual`. So a place is isolated exactly when it has no such link. No place is its own neighbor, or has the same one twice.
 - Proved: a link with an unknown place or a bad weight is refused. Among links of positive weight, so are one from a place to itself, a repeat, and a `mutual` pair whose two weights differ. Other links are accepted, or fail with `:overflow`.
+- Proved: a `directed` map counts as two-way exactly when every link of positive weight has a reverse of the same weight, and a `mutual` map always does.
 - Only tested: each neighbor's weight, when `:overflow` happens, which link a refusal names, and `grid_links`.
 
 **Labels**
@@ -147,6 +150,7 @@ The proofs are about calls that return, and assume the claims of Stet's own libr
 **`overall` and `fit`**
 - Proved: both refuse values that are missing, not finite or all the same, and `fit` refuses a predictor with a number that's missing or not finite. `overall` refuses other values only with `:no_links` or `:overflow`.
 - Proved: `p_alike` and `p_unlike` are above 0 and at most 1. A fit has effects for each predictor, and every `Estimate` in it is finite.
-- Only tested: the other refusals, that good data gets an answer, and the answers themselves. The overall score is compared with the textbook's formula, and its p-values with trying every arrangement of a small map. The regression and its errors are compared with a plain version on full matrices, and the effects with raising each predictor at each place in turn. The search for the best influence climbs each peak that a coarse scan shows, so it can miss a narrow second one. It has been seen to on one-way loops with a strongly negative influence (NOTES.md).
+- Only tested: the other refusals, that good data gets an answer, and the answers themselves. The overall score is compared with the textbook's formula, and its p-values with trying every arrangement of a small map. The regression and its errors are compared with a plain version on full matrices, and the effects with raising each predictor at each place in turn.
+- Only tested: the influence's range, that the answer is the most likely in it, and that a two-way map gets the same fit from `mutual` and `directed`. The search rules out the rest of the range by the reasoning in [src/likelihood.stet](src/likelihood.stet) and [src/ceiling.stet](src/ceiling.stet), which the prover hasn't checked. Its answers and refusals are compared with a scan of the textbook's likelihood, on generated two-way maps and one-way loops.
 
 That the same seed gives the same answers, on one core or several, is only tested. No result has been compared with another package's. The ranges of the options are checked at run time, and so are the indexes in `overall` and `fit`.
