@@ -40,8 +40,8 @@ pub fn Probe.ceiling_toward(self, other: Probe) -> Jet {
     curvatures += (middle + travel / 2.0) / pivot.value
 
     // Over the span, the pivot's slope stays within `bend` of `own_slope`, on average.
-    (own_slope, bend) =
-      (pivot.slope / pivot.value, (middle.abs() + travel / 2.0) / pivot.value * span / 2.0)
+    own_slope = pivot.slope / pivot.value
+    bend = (middle.abs() + travel / 2.0) / pivot.value * span / 2.0
     slope_squares += (own_slope - slope) * (own_slope - slope)
     bend_squares += bend * bend
     highest = max(highest, 1.0 + (own_slope.abs() + bend) * span)

@@ -39,6 +39,21 @@ test "every call gives finite numbers or a refusal" (
   expect fit.log_likelihood.is_finite() and 0.0 <= fit.effects[0].spillover.p_value() <= 1.0
 }
 
+test "a two-way map is never refused as runaway" (seed: u32, weighting: Weighting, model: Model) {
+  var rng = random.new(seed)
+  n = rng.between(5, 9)
+  weights = awkward_numbers(n * n, edit rng)
+  pairs = List.filled_by(n * n, at => Link { from: at / n, to: at % n, weight: weights[at] })
+  neighbors = Neighbors.mutual(n, pairs.filter(link => link.from < link.to), weighting)
+  (values, predictor) = (awkward_numbers(n, edit rng), awkward_numbers(n, edit rng))
+  fit = moran.fit(neighbors, values, [predictor], model) catch problem {
+    expect problem != :runaway_influence
+    return
+  }
+
+  expect fit.log_likelihood.is_finite()
+}
+
 test "a refusal says where the trouble is" {
   expect "{Problem.repeated_link(2, 5)}" == "place 2 is linked to place 5 more than once"
   expect "{Problem.bad_value(7)}" == "the value of place 7 isn't finite"
