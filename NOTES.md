@@ -11,8 +11,11 @@ None.
 5. A hot spot is never a low place or among low neighbors, and a cold spot is never the reverse.
 6. The direct and spillover effects are what the fitted model says would happen if a predictor changed, across the whole range of the influence.
 7. The same data and random numbers give the same answer, and data with no answer is refused.
-8. The influence returned is the most likely one in its range. A fit is refused as runaway only when no influence inside the range is as likely as its edge.
+8. The influence or carryover returned is the most likely one in its range. A fit is refused as runaway only when none inside the range is as likely as its edge.
 9. A two-way map gets the same fit whether it's built by `mutual` or by `directed`.
+10. No model is less likely, beyond rounding, than one that it contains. Every model contains the ordinary one, and Durbin contains lag. With averaged weights and no link into an isolated place, Durbin contains error too.
+11. Each fit or refusal in a comparison is exactly what that model gives alone, and a refused model is never chosen.
+12. The ordinary and error models never report a spillover.
 
 ## Other rules
 - A link of weight 0 is no link. A link from a place to itself is refused.
@@ -28,12 +31,19 @@ None.
 - An estimate that's too small for a float is 0 with a p-value of 1, as when the values are near 1e-200 and a predictor is near 1e200.
 - Deviations divide by the number of places, and not by one less.
 - `local` labels a map that has no links or no variation. `overall` and `fit` refuse it.
-- The regression is the spatial lag model, by maximum likelihood, or the spatial Durbin model on request.
+- The regression is the spatial lag model, by maximum likelihood, or the ordinary, spatial error or spatial Durbin model on request.
+- In the ordinary and error models, the influence and every spillover are exactly 0, with a standard error of 0 and a p-value of 1. The direct and total effects equal the coefficient, and the residuals are the noise.
+- The error model's carryover has the influence's range and its rule for running away. A fit that becomes exact at a limit of that range is refused as exact.
 - With `:as_given` weights, the fit depends on where the values have their zero, as in the textbook. README.md has to warn of that.
 - A map is two-way if every link of positive weight has a reverse of exactly the same weight as given, before any averaging.
 - On a two-way map, the influence lies strictly between the first values on each side of 0 at which the model has no single solution. On any other map, it may go only as far below 0 as above, and a best fit at that edge is refused.
 - An influence counts as no more likely than the edge unless its log likelihood is higher by 1e-12 for each place.
 - Where long one-way chains would multiply a change by more than a float can hold, the search may take that for the edge of the range.
-- `fit` refuses an exact fit, too few places, and a predictor that's constant or a mix of earlier ones.
+- `fit` refuses an exact fit, too few places, and a predictor that's constant or a mix of earlier ones. The ordinary model needs one place fewer than the lag and error models.
+- Only the lag and Durbin models refuse predictors that already give the neighbors' values.
 - A fit or a mix counts as exact if it's off by no more than 1e-11 of the column's size, plus 1e-14 of the size of all the terms that make it up.
 - Standard errors come from the observed information, and the effects' from the delta method.
+- The test of the residuals scores the ordinary model's residuals as `overall` would, and is refused exactly when that model is. Its mean and deviation are exact for independent normal noise, and its two-sided p-value is from the normal curve. Where the score can't vary, the deviation is 0 and the p-value is 1.
+- A comparison has that test and the ordinary, error, lag and Durbin models, in that order. It fails only when the ordinary model does, for the same reason.
+- A model's parameters are each intercept and coefficient that's estimated, the noise, and any influence or carryover. Its BIC is their count × ln(places) − 2 × log likelihood, with isolated places included.
+- The first model whose BIC is within 0.000001 of the lowest is chosen. A refused model is passed over, but none is chosen if any is refused as exact or as runaway.
