@@ -81,8 +81,8 @@ pub type Model = regression.Model
 pub type Effects = regression.Effects
 pub type Estimate = regression.Estimate
 
-// Fits a regression in which neighbors influence one another. Each predictor is a list with a
-// number for every place. An intercept is added for you.
+// Fits a regression, by default one in which neighbors influence one another. Each predictor is a
+// list with a number for every place. An intercept is added for you.
 pub fn fit(relation: Neighbors, values: [F64], predictors: [List<F64>], model: Model = :lag) -> Fit
     fails Problem {
   claim if succeeds { vary_across(values, relation.place_count()) }
@@ -91,6 +91,7 @@ pub fn fit(relation: Neighbors, values: [F64], predictors: [List<F64>], model: M
   }
 
   claim if succeeds { result.is_whole(predictors.size, model) }
+  claim if succeeds and model is :ordinary { result.has_no_spillover() }
 
   regression.fit(relation, values, predictors, model)
 }

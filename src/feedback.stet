@@ -34,10 +34,7 @@ pub type Feedback {
 pub type Factors { pivots: List<Jet>, entries: List<List<Entries>> }
 
 pub fn Feedback.new(neighbors: Neighbors) -> Feedback fails Problem {
-  var weight_unit = 0.0
-  for row in neighbors.rows { weight_unit = max(weight_unit, row.total) }
-  if weight_unit == 0.0 { fail :no_links }
-
+  weight_unit = neighbors.weight_unit()
   plan = elimination.plan(neighbors)
   var weights = List.filled(plan.later.size, List<Weight>()), squared_size = 0.0
   for place, row in neighbors.rows {

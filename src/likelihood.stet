@@ -51,7 +51,12 @@ pub fn maximize(feedback: Feedback, misfit: Misfit) -> Peak fails Problem {
 }
 
 fn Misfit.log_likelihood(self, influence: F64, log_determinant: Jet) -> Jet {
-  log_determinant - ((@noise_variance(influence) * tau).ln() + 1.0) * (F64(@place_count) / 2.0)
+  log_determinant + of_noise(@noise_variance(influence), @place_count)
+}
+
+// The log likelihood of independent normal noise whose mean square is its variance.
+pub fn of_noise(variance: Jet, place_count: Size) -> Jet {
+  ((variance * tau).ln() + 1.0) * (F64(place_count) / -2.0)
 }
 
 // Returns a distance from 0 that the answer is within.

@@ -93,6 +93,14 @@ pub fn Neighbors.is_isolated(self, place: Size) -> Bool {
   @rows[place].members.is_empty()
 }
 
+// The most that one place's weights add up to.
+internal fn Neighbors.weight_unit(self) -> F64 fails Problem {
+  var heaviest = 0.0
+  for row in @rows { heaviest = max(heaviest, row.total) }
+  if heaviest == 0.0 { fail :no_links }
+  heaviest
+}
+
 // The weighted mean of the neighbors' values, or 0 if there are no neighbors.
 internal fn Row.mean_of(self, values: [F64]) -> F64 {
   math.sum_of(@members, member => member.share * values[member.place])

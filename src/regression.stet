@@ -7,17 +7,25 @@
 import math
 import ./feedback { Factors, Feedback }
 import ./jet { Jet }
-import ./least_squares { Basis }
+import ./least_squares { Basis, Solution }
 import ./likelihood { Misfit, Peak }
 import ./neighbors { Neighbors }
 import ./problem { Problem }
 import ./values { are_all_equal, check, scale, vary_across }
 
-// In the spatial `lag` model, a place's value depends on its own predictors and its neighbors'
-// values. In the spatial `durbin` model, it depends on its neighbors' predictors too.
-pub type Model = lag | durbin
+// In the `ordinary` model, a place's value depends only on its own predictors. In the spatial `lag`
+// model, it depends on its neighbors' values too, and in the spatial `durbin` model, on both their
+// values and their predictors.
+pub table Model | has_influence: Bool {
+  ordinary      | false
+  lag           | true
+  durbin        | true
+}
 
 pub data Estimate { value: F64, standard_error: F64 }
+
+// What a model rules out.
+const exactly_zero = Estimate { value: 0.0, standard_error: 0.0 }
 
 // The two-sided chance of an estimate this far from 0 if the truth were 0, for a large map.
 pub fn Estimate.p_value(self) -> F64 {
@@ -59,34 +67,33 @@ pub fn fit(neighbors: Neighbors, values: [F64], predictors: [List<F64>], model: 
   }
 
   claim if succeeds { result.is_whole(predictors.size, model) }
+  claim if succeeds and model is :ordinary { result.has_no_spillover() }
 
   check_data(neighbors, values, predictors, model)
-  feedback = Feedback(neighbors)
+  weight_unit = neighbors.weight_unit()
   outcome = scale(values)
-  design = Design(neighbors, feedback.weight_unit, predictors, model)
-  check_outcome(design.basis, neighbors, feedback.weight_unit, outcome.items)
-  solved = solve(
-    design.basis,
-    feedback,
-    outcome.items,
-    lag(neighbors, feedback.weight_unit, outcome.items),
-  )
+  design = Design(neighbors, weight_unit, predictors, model)
+  solved = match model {
+    :ordinary => solve_ordinary(design.basis, outcome.items)
+    :lag | :durbin => solve_lag(design.basis, neighbors, weight_unit, outcome.items)
+  }
 
-  echo = Echo(neighbors, feedback, solved.peak.factors)
-  influence = Estimate { value: solved.peak.influence, standard_error: solved.influence_error() }
   Fit {
-    influence: influence.in_units(0, feedback.weight_unit),
+    influence: if model.has_influence {
+      solved.strength.in_units(0, weight_unit)
+    } else {
+      exactly_zero
+    },
     intercept: solved.coefficient(intercept_column).in_units(outcome.exponent),
     isolated_offset: design.isolated.map(column => {
       solved.coefficient(column).in_units(outcome.exponent)
     }),
     effects: design.predictors.map(columns => {
-      solved.effects(columns, echo, outcome.exponent - columns.exponent, feedback.weight_unit)
+      solved.effects(columns, outcome.exponent - columns.exponent, weight_unit)
     }),
     residuals: solved.residuals.map(residual => unscale(residual, outcome.exponent)),
     noise: unscale(solved.noise, outcome.exponent),
-    log_likelihood: solved.peak.log_likelihood.value
-      - F64(values.size) * F64(outcome.exponent) * F64(2).ln(),
+    log_likelihood: solved.log_likelihood - F64(values.size) * F64(outcome.exponent) * F64(2).ln(),
   }
 }
 
@@ -100,9 +107,10 @@ fn check_data(neighbors: Neighbors, values: [F64], predictors: [List<F64>], mode
     }
   }
 
-  // The influence, the noise and each intercept and coefficient take a place each.
+  // The noise, any influence and each intercept and coefficient take a place each.
   intercepts = 1 + Int(neighbors.rows.any(row => row.members.is_empty()))
-  needed = 2 + intercepts + predictors.size * if model is :durbin { 2 } else { 1 }
+  coefficients = predictors.size * if model is :durbin { 2 } else { 1 }
+  needed = 1 + Int(model is not :ordinary) + intercepts + coefficients
   if place_count < needed { fail :too_few_places(needed) }
   if are_all_equal(values) { fail :no_variation }
 }
@@ -140,7 +148,7 @@ fn Design.new(
 ) -> Design fails Problem {
   claim if succeeds {
     result.predictors.size == predictors.size
-      and result.predictors.all(columns => (columns.neighbors is none) == (model is :lag))
+      and result.predictors.all(columns => (columns.neighbors is none) == (model is not :durbin))
   }
 
   var basis = Basis(), found = List<Columns>()
@@ -169,35 +177,60 @@ fn Design.new(
 
 type Solved {
   basis: Basis,
-  peak: Peak,
-  // Each one's slope says how it would change with the influence.
+  // How strongly a place follows its neighbors.
+  strength: Estimate,
+  // It's none if a change in a predictor stays where it's made.
+  echo: Echo?,
+  // Each one's slope says how it would change with the strength.
   coefficients: List<Jet>,
   residuals: List<F64>,
   noise: F64,
+  log_likelihood: F64,
+}
+
+fn solve_ordinary(take basis: Basis, outcome: [F64]) -> Solved fails Problem {
+  var with_outcome = copy basis
+  if not with_outcome.add(outcome) { fail :no_noise }
+
+  Solution { coefficients, residuals } = take basis.solve(outcome)
+  variance = math.dot(residuals, residuals) / F64(outcome.size)
+  Solved {
+    basis,
+    strength: exactly_zero,
+    echo: none,
+    coefficients: coefficients.map(coefficient => Jet(coefficient)),
+    residuals,
+    noise: variance.sqrt(),
+    log_likelihood: likelihood.of_noise(Jet(variance), outcome.size).value,
+  }
 }
 
 // For any influence, the best coefficients are those of `outcome - influence * lagged`. That's
 // linear in the influence, so two ordinary regressions cover them all.
-fn solve(take basis: Basis, feedback: Feedback, outcome: [F64], lagged: [F64]) -> Solved
+fn solve_lag(take basis: Basis, neighbors: Neighbors, weight_unit: F64, outcome: [F64]) -> Solved
     fails Problem {
+  check_outcome(basis, neighbors, weight_unit, outcome)
   own = basis.solve(outcome)
-  next_door = basis.solve(lagged)
+  next_door = basis.solve(lag(neighbors, weight_unit, outcome))
   growth = math.dot(next_door.residuals, next_door.residuals)
   least_at = math.dot(own.residuals, next_door.residuals) / growth
   closest = minus_multiple(own.residuals, least_at, next_door.residuals)
 
   misfit = Misfit { place_count: outcome.size, least: math.dot(closest, closest), least_at, growth }
+  feedback = Feedback(neighbors)
   peak = likelihood.maximize(feedback, misfit)
   influence = Jet.variable(peak.influence)
   Solved {
+    strength: strength_at(peak),
+    echo: Echo(neighbors, feedback, peak.factors),
     coefficients: List.filled_by(
       basis.size(),
       k => own.coefficients[k] - influence * next_door.coefficients[k],
     ),
     residuals: minus_multiple(own.residuals, peak.influence, next_door.residuals),
     noise: misfit.noise_variance(peak.influence).value.sqrt(),
+    log_likelihood: peak.log_likelihood.value,
     basis,
-    peak,
   }
 }
 
@@ -205,11 +238,13 @@ fn minus_multiple(column: [F64], amount: F64, other: [F64]) -> List<F64> {
   List.filled_by(column.size, place => column[place] - amount * other[place])
 }
 
-fn Solved.influence_error(self) -> F64 { (-1.0 / @peak.log_likelihood.curvature).sqrt() }
+fn strength_at(peak: Peak) -> Estimate {
+  Estimate { value: peak.influence, standard_error: (-1.0 / peak.log_likelihood.curvature).sqrt() }
+}
 
 // Estimates a sum of some columns' coefficients, each times a factor that may depend on the
-// influence. By the delta method, its error has two independent parts: the noise at a known
-// influence, and the doubt about the influence.
+// strength. By the delta method, its error has two independent parts: the noise at a known
+// strength, and the doubt about the strength.
 fn Solved.estimate(self, terms: [(Size, Jet)]) -> Estimate {
   var sum = Jet(0), weights = List.filled(@coefficients.size, 0.0)
   for (column, factor) in terms {
@@ -218,7 +253,10 @@ fn Solved.estimate(self, terms: [(Size, Jet)]) -> Estimate {
   }
 
   from_noise = @noise * @basis.variance(weights).sqrt()
-  Estimate { value: sum.value, standard_error: from_noise.hypot(sum.slope * @influence_error()) }
+  Estimate {
+    value: sum.value,
+    standard_error: from_noise.hypot(sum.slope * @strength.standard_error),
+  }
 }
 
 fn Solved.coefficient(self, column: Size) -> Estimate { @estimate([(column, Jet(1))]) }
@@ -240,7 +278,7 @@ fn Echo.new(neighbors: Neighbors, feedback: Feedback, factors: Factors) -> Echo 
 // A predictor's effects are the matrix coefficient * (I + influence * G) + neighbor_coefficient *
 // G. This estimates a part of it, from the same parts of I and of G.
 fn Solved.effect(self, columns: Columns, identity: F64, echo: Jet) -> Estimate {
-  own = (columns.own, identity + Jet.variable(@peak.influence) * echo)
+  own = (columns.own, identity + Jet.variable(@strength.value) * echo)
   if columns.neighbors is some(column) {
     @estimate([own, (column, echo)])
   } else {
@@ -248,17 +286,26 @@ fn Solved.effect(self, columns: Columns, identity: F64, echo: Jet) -> Estimate {
   }
 }
 
-fn Solved.effects(self, columns: Columns, echo: Echo, exponent: Int, weight_unit: F64) -> Effects
+fn Solved.effects(self, columns: Columns, exponent: Int, weight_unit: F64) -> Effects
     fails Problem {
-  claim if succeeds {
-    result.are_whole(if columns.neighbors is none { :lag } else { :durbin })
+  claim if succeeds { result.are_whole(columns.neighbors is not none) }
+
+  coefficient = @coefficient(columns.own).in_units(exponent)
+  (direct, spillover, total) = if @echo is some(echo) {
+    (
+      @effect(columns, 1.0, echo.at_home).in_units(exponent),
+      @effect(columns, 0.0, echo.everywhere - echo.at_home).in_units(exponent),
+      @effect(columns, 1.0, echo.everywhere).in_units(exponent),
+    )
+  } else {
+    (coefficient, exactly_zero, coefficient)
   }
 
   Effects {
-    direct: @effect(columns, 1.0, echo.at_home).in_units(exponent),
-    spillover: @effect(columns, 0.0, echo.everywhere - echo.at_home).in_units(exponent),
-    total: @effect(columns, 1.0, echo.everywhere).in_units(exponent),
-    coefficient: @coefficient(columns.own).in_units(exponent),
+    direct,
+    spillover,
+    total,
+    coefficient,
     neighbor_coefficient: columns.neighbors.map(column => {
       @coefficient(column).in_units(exponent, weight_unit)
     }),
@@ -282,24 +329,37 @@ fn unscale(number: F64, exponent: Int) -> F64 fails Problem {
   unscaled
 }
 
+// Neighbors have no influence, and all of each predictor's effect is at its own place.
+pub spec fn Fit.has_no_spillover(self) -> Bool {
+  @influence.is_nothing() and @effects.all(one => {
+    one.spillover.is_nothing()
+      and identical(one.direct, one.coefficient)
+      and identical(one.total, one.coefficient)
+  })
+}
+
+spec fn Estimate.is_nothing(self) -> Bool {
+  @value == 0.0 and @standard_error == 0.0 and @p_value() == 1.0
+}
+
 // Each predictor has its effects, and no estimate or standard error is infinite or NaN.
 pub spec fn Fit.is_whole(self, predictor_count: Int, model: Model) -> Bool {
   @influence.is_finite()
     and @intercept.is_finite()
     and (if @isolated_offset is some(offset) { offset.is_finite() })
     and @effects.size == predictor_count
-    and @effects.all(one => one.are_whole(model))
+    and @effects.all(one => one.are_whole(model is :durbin))
 }
 
-spec fn Effects.are_whole(self, model: Model) -> Bool {
+spec fn Effects.are_whole(self, is_durbin: Bool) -> Bool {
   @direct.is_finite()
     and @spillover.is_finite()
     and @total.is_finite()
     and @coefficient.is_finite()
     and if @neighbor_coefficient is some(estimate) {
-      model is :durbin and estimate.is_finite()
+      is_durbin and estimate.is_finite()
     } else {
-      model is :lag
+      not is_durbin
     }
 }
 

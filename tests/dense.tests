@@ -72,15 +72,17 @@ pub fn Plain.log_likelihood(self, parameters: [F64]) -> F64 {
     - sum_over(residuals.size, i => (tau * variance).ln() + residuals[i].powi(2) / variance) / 2.0
 }
 
-// The log likelihood of an influence, with the coefficients and the noise that are best for it.
-pub fn Plain.profile(self, influence: F64) -> F64 {
+// The parameters with this influence, and the coefficients and the noise that are best for it.
+pub fn Plain.best_at(self, influence: F64) -> List<F64> {
   own_part = times(feedback(@weights, influence), @values)
   products = @columns.map(column => times(@columns, column))
   coefficients = times(invert(products).0, times(@columns, own_part))
   residuals = @residuals([influence, 0.0] + coefficients)
   noise = (sum_over(residuals.size, i => residuals[i].powi(2)) / F64(residuals.size)).sqrt()
-  @log_likelihood([influence, noise] + coefficients)
+  [influence, noise] + coefficients
 }
+
+pub fn Plain.profile(self, influence: F64) -> F64 { @log_likelihood(@best_at(influence)) }
 
 // The inverse of the observed information.
 pub fn Plain.covariance(self, parameters: [F64]) -> Matrix {

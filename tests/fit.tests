@@ -1,7 +1,7 @@
 import moran { Estimate, Fit, Link, Model, Neighbors, Weighting }
 import random { Rng }
 import ./dense { Plain }
-import ./maps { Matrix, Sample, sum_over }
+import ./maps { Matrix, Sample, Spatial, sum_over }
 
 // A small map, and values that come from the model with two predictors.
 data Case { neighbors: Neighbors, predictors: Matrix, plain: Plain }
@@ -81,7 +81,7 @@ fn estimates_of(fit: Fit) -> List<Estimate> {
 }
 
 test "the fit is a peak of the textbook's likelihood, whose curvature gives its errors" {
-  model = each(Model.all)
+  model = each(Model.lag, Model.durbin)
   Case { neighbors, predictors, plain } = fixed_case(each(0..7), each(Weighting.all), model)
   fit = moran.fit(neighbors, plain.values, predictors, model)
   estimates = estimates_of(fit)
@@ -99,6 +99,33 @@ test "the fit is a peak of the textbook's likelihood, whose curvature gives its 
       expect (estimate.standard_error / covariance[k][k].sqrt()).is_near(1.0, 1e-4)
     }
   }
+}
+
+test "the ordinary model is least squares, and has no spillover" (seed: u32, weighting: Weighting) {
+  Case { neighbors, predictors, plain } = random_case(seed, weighting, :ordinary)
+  fit = moran.fit(neighbors, plain.values, predictors, :ordinary)
+  (estimates, best) = (estimates_of(fit), plain.best_at(0.0))
+  expect estimates.size == best.size and fit.noise.is_near(best[1], 1e-10)
+  expect fit.log_likelihood.is_near(plain.profile(0.0), 1e-9)
+  for place, residual in plain.residuals(best) {
+    expect fit.residuals[place].is_near(residual, 1e-10)
+  }
+
+  (inverse, _) = dense.invert(plain.columns.map(column => dense.times(plain.columns, column)))
+  for k, estimate in estimates[2..] {
+    expect estimate.value.is_near(best[2 + k], 1e-10)
+    expect estimate.standard_error.is_near(fit.noise * inverse[k][k].sqrt(), 1e-10)
+  }
+
+  expect_no_spillover(fit)
+}
+
+fn expect_no_spillover(fit: Fit) {
+  for estimate in [fit.influence] + fit.effects.map(effects => effects.spillover) {
+    expect estimate == Estimate { value: 0.0, standard_error: 0.0 } and estimate.p_value() == 1.0
+  }
+
+  expect fit.effects.all(one => one.direct == one.coefficient and one.total == one.coefficient)
 }
 
 // Raises a predictor by 1 at each place in turn. Returns the mean change in what the model predicts
@@ -131,7 +158,7 @@ fn predict(echoes: Matrix, columns: Matrix, parameters: [F64]) -> List<F64> {
 }
 
 test "the effects are what happens in the fitted model when a predictor is raised" {
-  model = each(Model.all)
+  model = each(Model.lag, Model.durbin)
   case = fixed_case(each(0..7), each(Weighting.all), model)
   fit = moran.fit(case.neighbors, case.plain.values, case.predictors, model)
   parameters = estimates_of(fit).map(estimate => estimate.value)
@@ -152,7 +179,7 @@ test "the effects are what happens in the fitted model when a predictor is raise
 test "the effects are right on any map that has a fit" (
   seed: u32,
   weighting: Weighting,
-  model: Model,
+  model: Spatial,
 ) {
   case = random_case(seed, weighting, model)
   fit = moran.fit(case.neighbors, case.plain.values, case.predictors, model) catch problem {
@@ -175,7 +202,7 @@ fn Case.expect_effects(self, model: Model, fit: Fit) {
 test "a two-way map gets the most likely influence in its whole range, and the right effects" (
   seed: u32,
   weighting: Weighting,
-  model: Model,
+  model: Spatial,
 ) {
   case = two_way_case(seed, weighting, model, each(-1.0, 0.5, 0.99, 1.2))
   fit = moran.fit(case.neighbors, case.plain.values, case.predictors, model)
@@ -282,6 +309,33 @@ test "a fit needs a place for each thing that it estimates, and no more" {
     [],
   ) fails :too_few_places(4)
   expect moran.fit(Neighbors.mutual(4, moran.grid_links(1, 3)), [1.0, 2.0, 4.0, 3.0], []) succeeds
+}
+
+test "the ordinary model needs one place fewer" {
+  row = Neighbors.mutual(3, moran.grid_links(1, 3))
+  (values, x) = ([1.0, 2.0, 4.0], [0.0, 1.0, 0.5].list())
+  expect moran.fit(row, values, [x], :ordinary) succeeds
+  expect moran.fit(row, values, [x, x], :ordinary) fails :too_few_places(4)
+
+  with_island = Neighbors.mutual(3, moran.grid_links(1, 2))
+  expect moran.fit(with_island, values, [], :ordinary) succeeds
+  expect moran.fit(with_island, values, [x], :ordinary) fails :too_few_places(4)
+}
+
+test "a model without an influence refuses bad data, but not the neighbors' values as a predictor" {
+  var rng = random.new(1)
+  (x, y) = (maps.noise(9, edit rng), maps.noise(9, edit rng))
+  Sample { neighbors: grid, weights } = maps.sample_of(9, moran.grid_links(3, 3), :average)
+  model = Model.ordinary
+  expect moran.fit(grid, y[1..], [x], model) fails :wrong_value_count
+  expect moran.fit(grid, y[1..] + [F64.nan()], [x], model) fails :bad_value(8)
+  expect moran.fit(grid, y, [x + x], model) fails :bad_predictor(0)
+  expect moran.fit(grid, [2.0; 9], [x], model) fails :no_variation
+  expect moran.fit(Neighbors.mutual(9, []), y, [x], model) fails :no_links
+  expect moran.fit(grid, y, [x, x.map(v => 3.0 - v)], model) fails :redundant_predictor(1)
+  expect moran.fit(grid, x.map(v => 3.0 - v), [x], model) fails :no_noise
+  expect moran.fit(grid, y.map(v => v * 1e200), [x.map(v => v * 1e-200)], model) fails :overflow
+  expect moran.fit(grid, y, [dense.times(weights, y)], model) succeeds
 }
 
 test "a model that has no answer is refused" {

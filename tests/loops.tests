@@ -1,8 +1,8 @@
 // With one-way links, the likelihood can have several peaks and dips below 0.
-import moran { Link, Model, Neighbors, Weighting }
+import moran { Link, Neighbors, Weighting }
 import random { Rng }
 import ./dense { Plain }
-import ./maps { Matrix, Sample }
+import ./maps { Matrix, Sample, Spatial }
 
 fn loop_of(weights: [Int]) -> Neighbors {
   links = List.filled_by(weights.size, from => Link {
@@ -50,7 +50,7 @@ fn tangle(weighting: Weighting, edit rng: Rng) -> Sample {
 test "on one-way loops, the answer is the most likely influence, and beats the edge" (
   seed: u32,
   weighting: Weighting,
-  model: Model,
+  model: Spatial,
 ) {
   var rng = random.new(seed)
   Sample { neighbors, weights } = tangle(weighting, edit rng)

@@ -1,8 +1,11 @@
 // Maps for the other tests, each with its weights as a plain matrix.
-import moran { Link, Neighbors, Weighting }
+import moran { Link, Model, Neighbors, Weighting }
 import random { Rng }
 
 pub type Matrix = List<List<F64>>
+
+// A model that has to search for how strongly a place follows its neighbors.
+pub type Spatial = Model where it is not :ordinary
 
 pub data Sample { neighbors: Neighbors, weights: Matrix }
 
