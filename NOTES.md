@@ -44,6 +44,7 @@ None.
 - A fit or a mix counts as exact if it's off by no more than 1e-11 of the column's size, plus 1e-14 of the size of all the terms that make it up.
 - Standard errors come from the observed information, and the effects' from the delta method.
 - The test of the residuals scores the ordinary model's residuals as `overall` would, and is refused exactly when that model is. Its mean and deviation are exact for independent normal noise, and its two-sided p-value is from the normal curve. Where the score can't vary, the deviation is 0 and the p-value is 1.
+- The residuals' score counts as unable to vary if what makes it vary is no more than 1e-11 of the size of all the weights.
 - A comparison has that test and the ordinary, error, lag and Durbin models, in that order. It fails only when the ordinary model does, for the same reason.
 - A model's parameters are each intercept and coefficient that's estimated, the noise, and any influence or carryover. Its BIC is their count × ln(places) − 2 × log likelihood, with isolated places included.
 - The first model whose BIC is within 0.000001 of the lowest is chosen. A refused model is passed over, but none is chosen if any is refused as exact or as runaway.

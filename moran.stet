@@ -14,6 +14,7 @@ import ./src/neighbors
 import ./src/overall
 import ./src/problem
 import ./src/regression
+import ./src/residual_test
 import ./src/values { are_ordinary, vary_across }
 
 pub type Problem = problem.Problem
@@ -94,4 +95,12 @@ pub fn fit(relation: Neighbors, values: [F64], predictors: [List<F64>], model: M
   claim if succeeds and model is :ordinary { result.has_no_spillover() }
 
   regression.fit(relation, values, predictors, model)
+}
+
+pub type ResidualTest = residual_test.ResidualTest
+
+// Asks whether neighbors still look alike once the ordinary model has allowed for the predictors.
+pub fn test_residuals(relation: Neighbors, values: [F64], predictors: [List<F64>]) -> ResidualTest
+    fails Problem {
+  residual_test.measure(relation, values, predictors)
 }

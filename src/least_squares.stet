@@ -11,7 +11,7 @@ const rounding = 1e-14
 // Some columns, as perpendicular `axes` of length 1. Column k is the sum of the first k + 1 axes,
 // times `coordinates[k]`. In other words, it's their QR factorization.
 pub type Basis {
-  axes: List<List<F64>>,
+  pub readonly axes: List<List<F64>>,
   coordinates: List<List<F64>>,
   // How long each column would be if none of its terms canceled out.
   gross_lengths: List<F64>,

@@ -106,6 +106,12 @@ internal fn Row.mean_of(self, values: [F64]) -> F64 {
   math.sum_of(@members, member => member.share * values[member.place])
 }
 
+// A place's share of the row's weight, which is 0 if it isn't a neighbor.
+internal fn Row.share_of(self, place: Size) -> F64 {
+  at = @members.partition_point(member => member.place < place)
+  if @members.get(at) is some(member) and member.place == place { member.share } else { 0.0 }
+}
+
 fn with_reverses(links: [Link]) -> List<Link> {
   claim every link in links { has_link(result, link) and has_link(result, link.reversed()) }
   claim every link in result { has_link(links, link) or has_link(links, link.reversed()) }

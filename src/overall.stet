@@ -52,7 +52,7 @@ fn row_shares(neighbors: Neighbors) -> List<F64> fails Problem {
   neighbors.rows.map(row => row.total / total)
 }
 
-fn score_of(neighbors: Neighbors, shares: [F64], standard: [F64]) -> F64 {
+pub fn score_of(neighbors: Neighbors, shares: [F64], standard: [F64]) -> F64 {
   var score = 0.0
   for place, row in neighbors.rows {
     score += shares[place] * standard[place] * row.mean_of(standard)

@@ -97,6 +97,13 @@ pub fn fit(neighbors: Neighbors, values: [F64], predictors: [List<F64>], model: 
   }
 }
 
+// The ordinary model's columns. This fails whenever that model does, even by an overflow.
+pub fn ordinary_basis(neighbors: Neighbors, values: [F64], predictors: [List<F64>]) -> Basis
+    fails Problem {
+  _ = fit(neighbors, values, predictors, :ordinary)
+  Design(neighbors, neighbors.weight_unit(), predictors, :ordinary).basis
+}
+
 fn check_data(neighbors: Neighbors, values: [F64], predictors: [List<F64>], model: Model)
     fails Problem {
   place_count = neighbors.place_count()

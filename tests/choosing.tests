@@ -1,5 +1,5 @@
 // Worked examples of telling spillover from shared noise. Their numbers came with the requirements.
-import moran { Estimate, Neighbors }
+import moran { Estimate, Neighbors, ResidualTest }
 import ./maps
 
 fn floats(numbers: [Int]) -> List<F64> { numbers.map(number => F64(number)) }
@@ -15,8 +15,17 @@ fn show(numbers: [F64], digits: Size = 4) -> Text {
 
 fn with_error(estimate: Estimate) -> Text { show([estimate.value, estimate.standard_error]) }
 
+fn summary(found: ResidualTest) -> Text {
+  show([found.score, found.expected, found.deviation, found.p_value()])
+}
+
 test "the harvest has an ordinary fit" {
   fit = moran.fit(field(), harvest, [fertilizer], :ordinary)
   expect with_error(fit.effects[0].coefficient) == "2.2429 0.3024"
   expect show([fit.intercept.value, fit.noise, fit.log_likelihood]) == "22.4838 2.3764 -36.5524"
+}
+
+test "the harvest's residuals look alike" {
+  expect summary(moran.test_residuals(field(), harvest, [fertilizer]))
+    == "0.5387 -0.0819 0.1829 0.0007"
 }
