@@ -1,42 +1,82 @@
-// Upper bounds on the determinant of I - influence * W, at the negative influences between and
-// beyond those that have been tried. They hold on any map, while the echoes fade.
+// Upper bounds on the determinant of I - influence * W, at the influences between and beyond those
+// that have been tried. They hold on any map, as far as the edge of the range.
 //
 // A ceiling is a parabola that starts from a probe. It's never under the pivots' geometric mean, as
 // a multiple of that mean at the probe.
+//
+// That mean is concave on a two-way map, and above 0 on any map. There the log determinant's second
+// and fourth derivatives are never positive, so its own values and slopes are enough to bound it.
 import parallel
 import ./feedback { Feedback }
 import ./jet { Jet }
 
-// The pivots at an influence of 0 or less, and at its mirror image above 0.
+// The pivots at an influence.
 pub type Probe {
   pub readonly influence: F64,
   pub readonly log_determinant: Jet,
   pivots: List<Jet>,
-  mirrored: List<Jet>,
+  // Those at its mirror image above 0. It's none where the mean is concave.
+  mirrored: List<Jet>?,
 }
 
-// Returns none if the echoes wouldn't fade, or would grow too large for a float first.
+// Returns none if the influence is out of range, or if the echoes would be too large for a float.
 pub fn probe(feedback: Feedback, influence: F64) -> Probe? {
+  if is_concave(feedback, influence) {
+    pivots = try feedback.pivots(influence)
+    return if are_finite(pivots) { Probe(influence, pivots, none) } else { none }
+  }
+
   (below, above) =
     parallel.both_complete(() => feedback.pivots(influence), () => feedback.pivots(-influence))
   (pivots, mirrored) = (try below, try above)
-  if not mirrored.all(pivot => pivot.curvature.is_finite()) { return none }
+  if are_finite(mirrored) { Probe(influence, pivots, mirrored) } else { none }
+}
+
+pub fn is_concave(feedback: Feedback, influence: F64) -> Bool {
+  feedback.is_two_way or influence > 0.0
+}
+
+fn are_finite(pivots: [Jet]) -> Bool { pivots.all(pivot => pivot.curvature.is_finite()) }
+
+fn Probe.new(influence: F64, take pivots: List<Jet>, take mirrored: List<Jet>?) -> Probe {
   Probe { influence, log_determinant: jet.sum(pivots.map(pivot => pivot.ln())), pivots, mirrored }
 }
 
 // A ceiling that holds as far as the other probe.
-//
+pub fn Probe.ceiling_toward(self, other: Probe) -> Jet {
+  if @mirrored is some(own) and other.mirrored is some(others) {
+    return @ceiling_by_loops(other, own, others)
+  }
+
+  // The log determinant is under the cubic that has its value and its slope at both probes.
+  (span, here, there) = (other.influence - @influence, @log_determinant, other.log_determinant)
+  overall = 2.0 * ((there.value - here.value) / span - here.slope) / span
+  at_first = 3.0 * overall - 2.0 * (there.slope - here.slope) / span
+  @concave_ceiling(max(overall, at_first), span)
+}
+
+// The ceiling where the log determinant is under a parabola with this curvature, over the span.
+fn Probe.concave_ceiling(self, log_curvature: F64, span: F64) -> Jet {
+  count = F64(@pivots.size)
+  (slope, bend) = (@log_determinant.slope / count, log_curvature / count)
+  steepest = max(slope.abs(), (slope + span * bend / 2.0).abs())
+  curvature = bend + steepest * steepest * max(0.0, slope * span).exp()
+
+  // The tangent is a ceiling too, and is the better one over a long span.
+  Jet { value: 1.0, slope, curvature: if curvature < 0.0 { curvature } else { 0.0 } }
+}
+
 // A geometric mean is at most the plain mean, so it's enough to limit each pivot's curvature. A
 // pivot is 1 less a sum over loops, each a positive weight times a power of the influence. Below 0
 // those terms pull both ways, but above 0 they all pull together. So between two probes, a
 // pivot's curvature can't travel further, up and down, than its mirror image's does.
-pub fn Probe.ceiling_toward(self, other: Probe) -> Jet {
+fn Probe.ceiling_by_loops(self, other: Probe, mirrored: [Jet], other_mirrored: [Jet]) -> Jet {
   (span, count) = ((other.influence - @influence).abs(), F64(@pivots.size))
   slope = @log_determinant.slope / count
   var curvatures = 0.0, slope_squares = 0.0, bend_squares = 0.0, highest = 1.0
   for step, pivot in @pivots {
     middle = (pivot.curvature + other.pivots[step].curvature) / 2.0
-    travel = (@mirrored[step].curvature - other.mirrored[step].curvature).abs()
+    travel = (mirrored[step].curvature - other_mirrored[step].curvature).abs()
     curvatures += (middle + travel / 2.0) / pivot.value
 
     // Over the span, the pivot's slope stays within `bend` of `own_slope`, on average.
@@ -53,11 +93,18 @@ pub fn Probe.ceiling_toward(self, other: Probe) -> Jet {
   Jet { value: 1.0, slope, curvature: (curvatures - spread * spread / highest) / count }
 }
 
-// A ceiling that holds as far as `end`, or the lower edge of the range if that comes first.
+// A ceiling that holds as far as `end`, or the edge of the range if that comes first.
 //
-// The determinant has a factor of 1 - influence * eigenvalue for each eigenvalue, which gives two
-// limits. Beside a hub few eigenvalues are large, so one of the two is far below the usual slope.
+// The determinant has a factor of 1 - influence * eigenvalue for each eigenvalue.
 pub fn Probe.ceiling_beyond(self, feedback: Feedback, end: F64) -> Jet {
+  if is_concave(feedback, end) {
+    // No eigenvalue is larger than 1, which limits how fast the curvature can fade.
+    span = end - @influence
+    return @concave_ceiling(@log_determinant.curvature / (1.0 + span.abs()), span)
+  }
+
+  // There are two limits. Beside a hub few eigenvalues are large, so one of the two is far below
+  // the usual slope.
   (near, far, count) = (-@influence, -end, F64(@pivots.size))
 
   // No factor grows faster than that of the largest eigenvalue, which is at most 1 and 1 / near.

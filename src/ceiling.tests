@@ -32,27 +32,66 @@ test "the determinant is never above a ceiling" (seed: u32, weighting: Weighting
   probes =
     List.filled_by(60, at => -F64(at) * 0.033).filter_map(influence => probe(feedback, influence))
   expect probes.size > 30
+  expect_ceilings(feedback, probes, -2.0, edit rng)
+}
 
+// The probes go outward from 0, toward `end`.
+fn expect_ceilings(feedback: Feedback, probes: [Probe], end: F64, edit rng: Rng) {
   for first, inner in probes {
     last = rng.between(first, probes.size - 1)
     outer = probes[last]
     for at in first..=last {
-      expect inner.is_over(inner.ceiling_beyond(feedback, outer.influence - 1e-3), probes[at])
+      expect inner.is_over(
+        inner.ceiling_beyond(feedback, outer.influence + end / 2_000.0),
+        probes[at],
+      )
       expect inner.is_over(inner.ceiling_toward(outer), probes[at])
       expect outer.is_over(outer.ceiling_toward(inner), probes[at])
     }
 
-    expect probes[first..].all(other => inner.is_over(inner.ceiling_beyond(feedback, -2.0), other))
+    expect probes[first..].all(other => inner.is_over(inner.ceiling_beyond(feedback, end), other))
   }
+}
+
+test "nor is it above 0, or on a two-way map" (seed: u32, weighting: Weighting) {
+  var rng = random.new(seed)
+  (size, (is_two_way, side)) = (rng.between(2, 12), each((false, 1.0), (true, 1.0), (true, -1.0)))
+  feedback = if is_two_way {
+    two_way_feedback(size, weighting, edit rng)
+  } else {
+    random_feedback(size, size + each(0, 20), weighting, edit rng)
+  }
+
+  // The steps are shortest on either side of 1, where many ranges end.
+  probes = List
+    .filled_by(60, at => side * (1.0 + (F64(at - 24) / 24.0).powi(3)))
+    .filter_map(influence => probe(feedback, influence))
+  expect probes.size >= 24
+  expect_ceilings(feedback, probes, side * 5.0, edit rng)
+}
+
+fn two_way_feedback(size: Size, weighting: Weighting, edit rng: Rng) -> Feedback {
+  (density, unevenness) = (rng.float(), rng.float())
+  var links = List<Link>()
+  for to in 1..size {
+    for from in 0..to {
+      if to == 1 or rng.chance(density) {
+        links.push(Link { from, to, weight: (unevenness * rng.normal()).exp() })
+      }
+    }
+  }
+
+  Feedback(Neighbors.mutual(size, links, weighting))
 }
 
 test "a ceiling between close probes is close to the determinant" {
   var rng = random.new(each(0..10))
   feedback = random_feedback(5, 5, :average, edit rng)
-  inner = probe(feedback, -0.5) else panic("the echoes fade")
-  outer = probe(feedback, -0.5001) else panic("the echoes fade")
+  side = each(-1.0, 1.0)
+  inner = probe(feedback, side * 0.5) else panic("the echoes fade")
+  outer = probe(feedback, side * 0.5001) else panic("the echoes fade")
 
   // The gap shrinks with the cube of the span.
-  expect inner.ceiling_toward(outer).ahead(-0.0001).is_near(inner.growth_to(outer), 1e-11)
-  expect probe(feedback, -1.001) is none
+  expect inner.ceiling_toward(outer).ahead(side * 0.0001).is_near(inner.growth_to(outer), 1e-11)
+  expect probe(feedback, side * 1.001) is none
 }
