@@ -33,6 +33,23 @@ pub fn Jet.ahead(self, distance: F64) -> F64 {
   @value + distance * (@slope + distance * @curvature / 2.0)
 }
 
+// The same parabola, starting from this far along it.
+pub fn Jet.moved(self, distance: F64) -> Jet {
+  Jet { ..self, value: @ahead(distance), slope: @slope + distance * @curvature }
+}
+
+// The parabola's highest value within this distance, on either side.
+pub fn Jet.highest_within(self, radius: F64) -> F64 {
+  is_top_inside = @slope.abs() < -@curvature * radius
+  @ahead(if is_top_inside { -@slope / @curvature } else { radius.copysign(@slope) })
+}
+
+// A parabola that's never under this one's square within this distance, on either side.
+pub fn Jet.square_within(self, radius: F64) -> Jet {
+  steepest = @slope.abs() + radius * @curvature.abs() / 2.0
+  Jet { ..self * self, curvature: 2.0 * (@value * @curvature + steepest * steepest) }
+}
+
 pub fn sum(terms: [Jet]) -> Jet {
   Jet {
     value: math.exact_sum(terms.map(term => term.value)),

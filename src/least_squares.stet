@@ -35,10 +35,31 @@ pub fn Basis.add_sums(edit self, column: [F64], gross: [F64]) -> Bool {
     return false
   }
 
+  @push(along, rest, gross_length)
+  true
+}
+
+// Adds a column that's known not to be a mix of the others, however close it comes.
+pub fn Basis.force(edit self, column: [F64]) {
+  (along, rest) = @project(column)
+  @push(along, rest, length(column))
+}
+
+// A column's coordinates along the axes. It's added first, unless they already span it to the last
+// digit.
+pub fn Basis.coordinates_of(edit self, column: [F64]) -> List<F64> {
+  (along, rest) = @project(column)
+  if length(rest) <= F64.epsilon() * length(column) { return along }
+
+  @push(along, rest, length(column))
+  along + [length(rest)]
+}
+
+fn Basis.push(edit self, along: [F64], rest: [F64], gross_length: F64) {
+  rest_length = length(rest)
   @axes.push(rest.map(item => item / rest_length))
   @coordinates.push(along + [rest_length])
   @gross_lengths.push(gross_length)
-  true
 }
 
 // Finds the mix of the columns that comes closest to `target`.
@@ -60,14 +81,33 @@ fn Basis.coefficients_of(self, along: [F64]) -> List<F64> {
 
 // The variance of a weighted sum of the coefficients, if the noise has a variance of 1.
 pub fn Basis.variance(self, weights: [F64]) -> F64 {
-  require weights.size == @axes.size
+  along = @along_with_products(weights)
+  math.dot(along, along)
+}
 
-  var solved = List<F64>()
+// The mix of the columns that has these dot products with them.
+pub fn Basis.mix_with_products(self, products: [F64]) -> List<F64> {
+  @mix_of_axes(@along_with_products(products))
+}
+
+fn Basis.along_with_products(self, products: [F64]) -> List<F64> {
+  require products.size == @axes.size
+
+  var along = List<F64>()
   for k, column in @coordinates {
-    solved.push((weights[k] - math.dot(column[..k], solved)) / column[k])
+    along.push((products[k] - math.dot(column[..k], along)) / column[k])
   }
 
-  math.dot(solved, solved)
+  along
+}
+
+pub fn Basis.mix_of_axes(self, along: [F64]) -> List<F64> {
+  var mix = List.filled(@axes[0].size, 0.0)
+  for k, axis in @axes {
+    for i in 0..mix.size { mix[i] += along[k] * axis[i] }
+  }
+
+  mix
 }
 
 // Splits a column into its coordinates along the axes, and what's left.
@@ -86,4 +126,8 @@ fn Basis.project(self, column: [F64]) -> (List<F64>, List<F64>) {
   (along, rest)
 }
 
-fn length(column: [F64]) -> F64 { math.dot(column, column).sqrt() }
+pub fn length(column: [F64]) -> F64 { math.dot(column, column).sqrt() }
+
+pub fn minus_multiple(column: [F64], amount: F64, other: [F64]) -> List<F64> {
+  List.filled_by(column.size, place => column[place] - amount * other[place])
+}

@@ -7,7 +7,7 @@
 import math
 import ./feedback { Factors, Feedback }
 import ./jet { Jet }
-import ./least_squares { Basis, Solution }
+import ./least_squares { Basis, Solution, minus_multiple }
 import ./likelihood { Misfit, Peak }
 import ./neighbors { Neighbors }
 import ./problem { Problem }
@@ -239,10 +239,6 @@ fn solve_lag(take basis: Basis, neighbors: Neighbors, weight_unit: F64, outcome:
     log_likelihood: peak.log_likelihood.value,
     basis,
   }
-}
-
-fn minus_multiple(column: [F64], amount: F64, other: [F64]) -> List<F64> {
-  List.filled_by(column.size, place => column[place] - amount * other[place])
 }
 
 fn strength_at(peak: Peak) -> Estimate {
