@@ -19,12 +19,49 @@ const blur = 1e-12
 // Two log likelihoods are tied if they differ by less than this much for each place.
 const negligible = 1e-12
 
+// What a search needs to know of a model. The error model's carryover takes the influence's part.
+pub trait Noise {
+  // The log likelihood of an influence, with the coefficients and the noise that are best for it.
+  log_likelihood(self, influence: F64, log_determinant: Jet) -> Jet
+
+  // Whether the ceiling lets the log likelihood pass this height, between the probe and `end`.
+  may_exceed(self, height: F64, probe: Probe, ceiling: Jet, end: F64) -> Bool
+}
+
 // How the sum of squared residuals depends on the influence.
 pub data Misfit { place_count: Size, least: F64, least_at: F64, growth: F64 }
 
 pub fn Misfit.noise_variance(self, influence: F64) -> Jet {
   distance = Jet.variable(influence) - @least_at
   (distance * distance * @growth + @least) / F64(@place_count)
+}
+
+Misfit is Noise {
+  fn log_likelihood(self, influence: F64, log_determinant: Jet) -> Jet {
+    log_determinant + of_noise(@noise_variance(influence), @place_count)
+  }
+
+  fn may_exceed(self, height: F64, probe: Probe, ceiling: Jet, end: F64) -> Bool {
+    // The ceiling's square is under this parabola, and the noise's variance is a parabola too.
+    span = end - probe.influence
+    steepest = max(ceiling.slope.abs(), (ceiling.slope + span * ceiling.curvature / 2.0).abs())
+    square = Jet {
+      value: 1.0,
+      slope: 2.0 * ceiling.slope,
+      curvature: 2.0 * (ceiling.curvature + steepest * steepest),
+    }
+
+    // To pass the height, the square has to be more than this multiple of the variance.
+    variance = @noise_variance(probe.influence)
+    gap = height - @log_likelihood(probe.influence, probe.log_determinant).value
+    multiple = (2.0 * gap / F64(@place_count)).exp() / variance.value
+
+    excess = square - variance * multiple
+    turn = -excess.slope / excess.curvature
+    [span, if 0.0 < turn / span < 1.0 { turn } else { span }].any(distance => {
+      square.ahead(distance) > multiple * @noise_variance(probe.influence + distance).value
+    })
+  }
 }
 
 pub data Peak { influence: F64, log_likelihood: Jet, factors: Factors }
@@ -34,11 +71,7 @@ pub fn maximize(feedback: Feedback, misfit: Misfit) -> Peak fails Problem {
   if feedback.is_two_way { return climb(feedback, misfit, 0.0, reach) }
 
   origin = ceiling.probe(feedback, 0.0) else panic("0 is always in range")
-  var survey = Survey {
-    best_at: 0.0,
-    best: misfit.log_likelihood(0.0, origin.log_determinant),
-    reach,
-  }
+  var survey = Survey(misfit, origin, misfit.place_count)
 
   // Above 0 the determinant only falls, so there's a peak there only if the noise falls too.
   if misfit.least_at > 0.0 {
@@ -46,12 +79,9 @@ pub fn maximize(feedback: Feedback, misfit: Misfit) -> Peak fails Problem {
     survey.offer(above.influence, above.log_likelihood)
   }
 
-  survey.cover_below_zero(feedback, misfit, origin)
-  climb(feedback, misfit, survey.best_at, survey.reach)
-}
-
-fn Misfit.log_likelihood(self, influence: F64, log_determinant: Jet) -> Jet {
-  log_determinant + of_noise(@noise_variance(influence), @place_count)
+  end = survey.cover(feedback, misfit, origin, -reach)
+  if survey.is_runaway() { fail :runaway_influence }
+  climb(feedback, misfit, survey.best_at, -end)
 }
 
 // The log likelihood of independent normal noise whose mean square is its variance.
@@ -67,90 +97,91 @@ fn reach(feedback: Feedback, misfit: Misfit) -> F64 {
 
   // A two-way map's range may be longer below 0, which matters if the residuals shrink that way.
   side = if feedback.is_two_way and misfit.least_at < 0.0 { -1.0 } else { 1.0 }
+  reach_toward(feedback, side, hopeless)
+}
 
+// Returns a distance from 0 that's hopeless or out of range, on the side with this sign.
+pub fn reach_toward(feedback: Feedback, side: F64, hopeless: F64) -> F64 {
   // Averaged weights stop fading at 1, so the first try is often enough.
   var distance = 1.1
   while distance < hopeless and feedback.factor(side * distance) is not none { distance *= 2.0 }
   distance
 }
 
-// The most likely influence so far, and a distance from 0 that the answer is within.
-type Survey { best_at: F64, best: Jet, reach: F64 }
+// The most likely influence so far, and the log likelihood at any edge that wasn't ruled out.
+pub type Survey {
+  pub readonly best_at: F64 = 0.0,
+  best: Jet,
+  at_edge: F64 = -F64.infinity(),
+  pub readonly tie: F64,
+}
 
-// Negative influences that haven't been ruled out. With no outer probe, they go on to the edge.
+// Influences that haven't been ruled out. With no outer probe, they go on to the edge.
 type Stretch { inner: Frozen<Probe>, outer: Frozen<Probe>? }
+
+pub fn Survey.new(noise: any Noise, origin: Probe, place_count: Size) -> Survey {
+  Survey {
+    best: noise.log_likelihood(0.0, origin.log_determinant),
+    tie: negligible * F64(place_count),
+  }
+}
+
+// Whether the best is no better than the edge. A climb couldn't tell, since the edge may be level.
+pub fn Survey.is_runaway(self) -> Bool { @at_edge > @best.value - @tie }
 
 fn Survey.offer(edit self, influence: F64, log_likelihood: Jet) {
   if log_likelihood.value > @best.value { (@best_at, @best) = (influence, log_likelihood) }
 }
 
-// Splits the range below 0 until no stretch of it could hold anything better than the best. Fails
-// if the best is no better than the edge. A climb couldn't tell, since the edge may be level.
-fn Survey.cover_below_zero(edit self, feedback: Feedback, misfit: Misfit, take origin: Probe)
-    fails Problem {
-  tie = negligible * F64(misfit.place_count)
-  var at_edge = -F64.infinity(), stretches = Deque<Stretch>()
+// Splits the range between 0 and `furthest` until no stretch of it could hold anything better than
+// the best. Returns the nearest influence that was out of range, or else `furthest`.
+pub fn Survey.cover(
+  edit self,
+  feedback: Feedback,
+  noise: any Noise,
+  take origin: Probe,
+  furthest: F64,
+) -> F64 {
+  var end = furthest, stretches = Deque<Stretch>()
   stretches.push_back(Stretch { inner: Frozen.of(origin), outer: none })
   while stretches.pop_front() is some(Stretch { inner, outer }) {
-    (low, high) = (outer?.influence else -@reach, inner.influence)
+    (near, far) = (inner.influence, outer?.influence else end)
     is_in_doubt = if outer is some(other) {
-      misfit.may_exceed(@best.value + tie, inner, inner.ceiling_toward(other), low)
-        and misfit.may_exceed(@best.value + tie, other, other.ceiling_toward(inner), high)
+      noise.may_exceed(@best.value + @tie, inner, inner.ceiling_toward(other), far)
+        and noise.may_exceed(@best.value + @tie, other, other.ceiling_toward(inner), near)
     } else {
-      misfit.may_exceed(@best.value - tie, inner, inner.ceiling_beyond(feedback, low), low)
+      noise.may_exceed(@best.value - @tie, inner, inner.ceiling_beyond(feedback, far), far)
     }
 
     if not is_in_doubt { continue }
 
+    (low, high) = (min(near, far), max(near, far))
     influence = step_between(low, high, @best_at, @best)
     if not (low < influence < high) {
       if outer is none {
-        at_edge = misfit.log_likelihood(high, inner.log_determinant).value
+        @at_edge = max(@at_edge, noise.log_likelihood(near, inner.log_determinant).value)
       }
     } else if take ceiling.probe(feedback, influence) is some(probe) {
-      @offer(influence, misfit.log_likelihood(influence, probe.log_determinant))
+      @offer(influence, noise.log_likelihood(influence, probe.log_determinant))
       middle = Frozen.of(probe)
       stretches.push_back(Stretch { inner: middle, outer })
       stretches.push_back(Stretch { inner, outer: middle })
     } else {
-      @reach = min(@reach, -influence)
+      if influence.abs() < end.abs() { end = influence }
       stretches.push_back(Stretch { inner, outer: none })
     }
   }
 
-  if at_edge > @best.value - tie { fail :runaway_influence }
-}
-
-// Whether the ceiling lets the log likelihood pass this height, between the probe and `end`.
-fn Misfit.may_exceed(self, height: F64, probe: Probe, ceiling: Jet, end: F64) -> Bool {
-  // The ceiling's square is under this parabola, and the noise's variance is a parabola too.
-  span = end - probe.influence
-  steepest = max(ceiling.slope.abs(), (ceiling.slope + span * ceiling.curvature / 2.0).abs())
-  square = Jet {
-    value: 1.0,
-    slope: 2.0 * ceiling.slope,
-    curvature: 2.0 * (ceiling.curvature + steepest * steepest),
-  }
-
-  // To pass the height, the square has to be more than this multiple of the variance.
-  variance = @noise_variance(probe.influence)
-  gap = height - @log_likelihood(probe.influence, probe.log_determinant).value
-  multiple = (2.0 * gap / F64(@place_count)).exp() / variance.value
-
-  excess = square - variance * multiple
-  turn = -excess.slope / excess.curvature
-  [span, if 0.0 < turn / span < 1.0 { turn } else { span }].any(distance => {
-    square.ahead(distance) > multiple * @noise_variance(probe.influence + distance).value
-  })
+  end
 }
 
 // Goes uphill from `start` to a peak, and fails if it's still rising at the edge of the range.
-fn climb(feedback: Feedback, misfit: Misfit, start: F64, reach: F64) -> Peak fails Problem {
+pub fn climb(feedback: Feedback, noise: any Noise, start: F64, reach: F64) -> Peak fails Problem {
   var low = -reach, high = reach, influence = start
   var latest: Peak? = none
   while low < influence < high {
     if take feedback.factor(influence) is some(factors) {
-      log_likelihood = misfit.log_likelihood(influence, factors.log_determinant())
+      log_likelihood = noise.log_likelihood(influence, factors.log_determinant())
       here = Peak { influence, log_likelihood, factors }
       if is_peak(influence, log_likelihood) { return here }
 
