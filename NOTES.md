@@ -38,6 +38,9 @@ None.
 - A map is two-way if every link of positive weight has a reverse of exactly the same weight as given, before any averaging.
 - On a two-way map, the influence lies strictly between the first values on each side of 0 at which the model has no single solution. On any other map, it may go only as far below 0 as above, and a best fit at that edge is refused.
 - An influence counts as no more likely than the edge unless its log likelihood is higher by 1e-12 for each place.
+- On a map without loops the range has no end. There a carryover is refused as runaway if the likelihood levels off as it grows, or doesn't depend on it, and as exact if the noise fades to nothing.
+- The carryover's search takes the point where rounding swamps the noise for the edge of the range.
+- A carryover at a peak with no curvature has no finite standard error, so it may be refused as an overflow.
 - Where long one-way chains would multiply a change by more than a float can hold, the search may take that for the edge of the range.
 - `fit` refuses an exact fit, too few places, and a predictor that's constant or a mix of earlier ones. The ordinary model needs one place fewer than the lag and error models.
 - Only the lag and Durbin models refuse predictors that already give the neighbors' values.

@@ -92,7 +92,7 @@ pub fn fit(relation: Neighbors, values: [F64], predictors: [List<F64>], model: M
   }
 
   claim if succeeds { result.is_whole(predictors.size, model) }
-  claim if succeeds and model is :ordinary { result.has_no_spillover() }
+  claim if succeeds and model is :ordinary | :error { result.has_no_spillover() }
 
   regression.fit(relation, values, predictors, model)
 }

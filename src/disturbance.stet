@@ -5,8 +5,10 @@
 // That filter changes the predictors as well as the values, so the least sum of squares isn't a
 // parabola in the carryover. It can have several dips, and some are very narrow.
 import math
+import ./ceiling { Probe }
 import ./jet { Jet }
 import ./least_squares { Basis, Solution, length, minus_multiple }
+import ./likelihood { Noise }
 
 // A sum may be off by this much of all its terms.
 const rounding = 1e-15
@@ -57,6 +59,23 @@ pub fn Disturbance.new(basis: Basis, residuals: [F64], lag: fn([F64]) -> List<F6
 fn Column.filtered(self, carryover: F64) -> List<F64> { minus_multiple(@own, carryover, @lagged) }
 
 fn Column.gross_length(self, carryover: F64) -> F64 { @length + carryover.abs() * @gross_lagged }
+
+// Where influence can't come back, the range has no end. But far enough out on either side, the
+// filter blends the columns until only rounding tells them apart. Returns that distance from 0.
+pub fn Disturbance.horizon(self, side: F64) -> F64 {
+  var distance = 1.1
+  while distance < 1.0 / rounding and @keeps_apart(side * distance) { distance *= 2.0 }
+  distance
+}
+
+fn Disturbance.keeps_apart(self, carryover: F64) -> Bool {
+  var basis = Basis()
+  for axis in @axes {
+    if not basis.add_sums(axis.filtered(carryover), [axis.gross_length(carryover)]) { return false }
+  }
+
+  @blur(@try_at(carryover)) < 1.0
+}
 
 // The best fit for one carryover.
 pub type Trial {
@@ -174,4 +193,25 @@ pub fn Disturbance.find_under(self, bar: Jet, start: F64, end: F64) -> F64? {
   }
 
   none
+}
+
+// Rounding is counted as noise, so that it never makes a peak.
+pub Disturbance is Noise {
+  fn log_likelihood(self, carryover: F64, log_determinant: Jet) -> Jet {
+    trial = @try_at(carryover)
+    doubt = 1.0 + @blur(trial)
+    variance = trial.squares * (doubt * doubt / F64(@place_count))
+    log_determinant + likelihood.of_noise(variance, @place_count)
+  }
+
+  fn may_exceed(self, height: F64, probe: Probe, ceiling: Jet, end: F64) -> Bool {
+    // The search below skips the probe itself, which is all that's left at the very edge.
+    if @log_likelihood(probe.influence, probe.log_determinant).value > height { return true }
+
+    // To pass the height, the noise has to be shorter than this multiple of the ceiling.
+    count = F64(@place_count)
+    at_unit_length = probe.log_determinant + likelihood.of_noise(Jet(1.0 / count), @place_count)
+    multiple = ((at_unit_length.value - height) / count).exp()
+    @find_under(ceiling * multiple, probe.influence, end) is not none
+  }
 }

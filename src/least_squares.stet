@@ -29,14 +29,21 @@ pub fn Basis.add(edit self, column: [F64]) -> Bool { @add_sums(column, column) }
 // The same for a column of sums. `gross` has what each would be if its terms all had one sign.
 pub fn Basis.add_sums(edit self, column: [F64], gross: [F64]) -> Bool {
   (along, rest) = @project(column)
-  (rest_length, gross_length) = (length(rest), length(gross))
-  in_mix = math.dot(@coefficients_of(along).map(amount => amount.abs()), @gross_lengths)
-  if rest_length <= negligible * length(column) + rounding * (gross_length + in_mix) {
-    return false
-  }
+  gross_length = length(gross)
+  if length(rest) <= @tolerance(column, along, gross_length) { return false }
 
   @push(along, rest, gross_length)
   true
+}
+
+// How far off a fit of this column may be, and still count as exact.
+pub fn Basis.exact_length(self, column: [F64]) -> F64 {
+  @tolerance(column, @project(column).0, length(column))
+}
+
+fn Basis.tolerance(self, column: [F64], along: [F64], gross_length: F64) -> F64 {
+  in_mix = math.dot(@coefficients_of(along).map(amount => amount.abs()), @gross_lengths)
+  negligible * length(column) + rounding * (gross_length + in_mix)
 }
 
 // Adds a column that's known not to be a mix of the others, however close it comes.
@@ -62,6 +69,21 @@ fn Basis.push(edit self, along: [F64], rest: [F64], gross_length: F64) {
   @gross_lengths.push(gross_length)
 }
 
+// What the columns become when a linear map turns their axes into the columns of `mapped`.
+pub fn Basis.under(self, mapped: Basis) -> Basis {
+  var basis = Basis()
+  for along in @coordinates {
+    var column = List.filled(mapped.axes[0].size, 0.0)
+    for k, amount in along {
+      for j, part in mapped.coordinates[k] { column[j] += amount * part }
+    }
+
+    basis.force(column)
+  }
+
+  basis
+}
+
 // Finds the mix of the columns that comes closest to `target`.
 pub fn Basis.solve(self, target: [F64]) -> Solution {
   (along, residuals) = @project(target)
@@ -69,7 +91,7 @@ pub fn Basis.solve(self, target: [F64]) -> Solution {
 }
 
 // The mix of the columns that has these coordinates along the axes.
-fn Basis.coefficients_of(self, along: [F64]) -> List<F64> {
+pub fn Basis.coefficients_of(self, along: [F64]) -> List<F64> {
   var coefficients = copy along
   for k in reverse 0..coefficients.size {
     coefficients[k] /= @coordinates[k][k]

@@ -111,7 +111,7 @@ pub fn reach_toward(feedback: Feedback, side: F64, hopeless: F64) -> F64 {
 // The most likely influence so far, and the log likelihood at any edge that wasn't ruled out.
 pub type Survey {
   pub readonly best_at: F64 = 0.0,
-  best: Jet,
+  pub readonly best: Jet,
   at_edge: F64 = -F64.infinity(),
   pub readonly tie: F64,
 }

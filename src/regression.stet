@@ -2,22 +2,30 @@
 //
 //     values = influence * W values + intercept + X coefficients + W X neighbor_coefficients + noise
 //
+// or, for the error model, `values = intercept + X coefficients + disturbances`, where
+//
+//     disturbances = carryover * W disturbances + noise
+//
 // The work is done on scaled columns and weights, and each result is put back in the caller's
 // units.
 import math
+import ./carryover
+import ./disturbance { Disturbance }
 import ./feedback { Factors, Feedback }
 import ./jet { Jet }
-import ./least_squares { Basis, Solution, minus_multiple }
+import ./least_squares { Basis, Solution, length, minus_multiple }
 import ./likelihood { Misfit, Peak }
 import ./neighbors { Neighbors }
 import ./problem { Problem }
 import ./values { are_all_equal, check, scale, vary_across }
 
-// In the `ordinary` model, a place's value depends only on its own predictors. In the spatial `lag`
-// model, it depends on its neighbors' values too, and in the spatial `durbin` model, on both their
-// values and their predictors.
+// In the `ordinary` model, a place's value depends only on its own predictors. So it does in the
+// spatial `error` model, but there neighbors share some of their noise. In the spatial `lag` model,
+// it depends on its neighbors' values too, and in the spatial `durbin` model, on both their values
+// and their predictors.
 pub table Model | has_influence: Bool {
   ordinary      | false
+  error         | false
   lag           | true
   durbin        | true
 }
@@ -47,6 +55,9 @@ pub data Effects {
 pub data Fit {
   // How much a place follows its neighbors' values, which is usually called rho.
   influence: Estimate,
+  // How much a place follows its neighbors' disturbances, which is usually called lambda. Only the
+  // error model has this.
+  carryover: Estimate?,
   intercept: Estimate,
   // What isolated places add to the intercept. It's none if there aren't any, or if the predictors
   // already tell them apart.
@@ -67,7 +78,7 @@ pub fn fit(neighbors: Neighbors, values: [F64], predictors: [List<F64>], model: 
   }
 
   claim if succeeds { result.is_whole(predictors.size, model) }
-  claim if succeeds and model is :ordinary { result.has_no_spillover() }
+  claim if succeeds and model is :ordinary | :error { result.has_no_spillover() }
 
   check_data(neighbors, values, predictors, model)
   weight_unit = neighbors.weight_unit()
@@ -75,15 +86,14 @@ pub fn fit(neighbors: Neighbors, values: [F64], predictors: [List<F64>], model: 
   design = Design(neighbors, weight_unit, predictors, model)
   solved = match model {
     :ordinary => solve_ordinary(design.basis, outcome.items)
+    :error => solve_error(design.basis, neighbors, weight_unit, outcome.items)
     :lag | :durbin => solve_lag(design.basis, neighbors, weight_unit, outcome.items)
   }
 
+  strength = solved.strength.in_units(0, weight_unit)
   Fit {
-    influence: if model.has_influence {
-      solved.strength.in_units(0, weight_unit)
-    } else {
-      exactly_zero
-    },
+    influence: if model.has_influence { strength } else { exactly_zero },
+    carryover: if model is :error { strength } else { none },
     intercept: solved.coefficient(intercept_column).in_units(outcome.exponent),
     isolated_offset: design.isolated.map(column => {
       solved.coefficient(column).in_units(outcome.exponent)
@@ -114,7 +124,7 @@ fn check_data(neighbors: Neighbors, values: [F64], predictors: [List<F64>], mode
     }
   }
 
-  // The noise, any influence and each intercept and coefficient take a place each.
+  // The noise, any influence or carryover, and each intercept and coefficient take a place each.
   intercepts = 1 + Int(neighbors.rows.any(row => row.members.is_empty()))
   coefficients = predictors.size * if model is :durbin { 2 } else { 1 }
   needed = 1 + Int(model is not :ordinary) + intercepts + coefficients
@@ -184,7 +194,7 @@ fn Design.new(
 
 type Solved {
   basis: Basis,
-  // How strongly a place follows its neighbors.
+  // The influence or the carryover.
   strength: Estimate,
   // It's none if a change in a predictor stays where it's made.
   echo: Echo?,
@@ -196,10 +206,9 @@ type Solved {
 }
 
 fn solve_ordinary(take basis: Basis, outcome: [F64]) -> Solved fails Problem {
-  var with_outcome = copy basis
-  if not with_outcome.add(outcome) { fail :no_noise }
-
   Solution { coefficients, residuals } = take basis.solve(outcome)
+  if length(residuals) <= basis.exact_length(outcome) { fail :no_noise }
+
   variance = math.dot(residuals, residuals) / F64(outcome.size)
   Solved {
     basis,
@@ -209,6 +218,40 @@ fn solve_ordinary(take basis: Basis, outcome: [F64]) -> Solved fails Problem {
     residuals,
     noise: variance.sqrt(),
     log_likelihood: likelihood.of_noise(Jet(variance), outcome.size).value,
+  }
+}
+
+// Starts from the ordinary fit, and shifts it by as much as the best carryover calls for.
+fn solve_error(basis: Basis, neighbors: Neighbors, weight_unit: F64, outcome: [F64]) -> Solved
+    fails Problem {
+  ordinary = solve_ordinary(basis, outcome)
+  disturbance =
+    Disturbance(basis, ordinary.residuals, column => lag(neighbors, weight_unit, column))
+  feedback = Feedback(neighbors)
+  peak = carryover.maximize(feedback, disturbance, basis.exact_length(outcome))
+
+  trial = disturbance.try_at(peak.influence)
+  shifts = trial.shifts.map(shift => shift.value)
+  changes = basis.coefficients_of(shifts)
+  slopes = basis.coefficients_of(trial.shifts.map(shift => shift.slope))
+  disturbances = minus_multiple(ordinary.residuals, 1.0, basis.mix_of_axes(shifts))
+  variance = trial.squares / F64(outcome.size)
+  Solved {
+    basis: basis.under(trial.basis),
+    strength: strength_at(peak),
+    echo: none,
+    coefficients: List.filled_by(basis.size(), k => {
+      ordinary.coefficients[k] + Jet { value: changes[k], slope: slopes[k] }
+    }),
+    residuals: minus_multiple(
+      disturbances,
+      peak.influence,
+      lag(neighbors, weight_unit, disturbances),
+    ),
+    noise: variance.value.sqrt(),
+    log_likelihood: (
+      peak.factors.log_determinant() + likelihood.of_noise(variance, outcome.size)
+    ).value,
   }
 }
 
@@ -348,6 +391,11 @@ spec fn Estimate.is_nothing(self) -> Bool {
 // Each predictor has its effects, and no estimate or standard error is infinite or NaN.
 pub spec fn Fit.is_whole(self, predictor_count: Int, model: Model) -> Bool {
   @influence.is_finite()
+    and (if @carryover is some(estimate) {
+      model is :error and estimate.is_finite()
+    } else {
+      model is not :error
+    })
     and @intercept.is_finite()
     and (if @isolated_offset is some(offset) { offset.is_finite() })
     and @effects.size == predictor_count

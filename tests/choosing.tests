@@ -29,3 +29,11 @@ test "the harvest's residuals look alike" {
   expect summary(moran.test_residuals(field(), harvest, [fertilizer]))
     == "0.5387 -0.0819 0.1829 0.0007"
 }
+
+test "the harvest's neighbors share their noise" {
+  fit = moran.fit(field(), harvest, [fertilizer], :error)
+  expect fit.carryover.map(with_error) == "0.8522 0.1198"
+  expect with_error(fit.effects[0].coefficient) == "1.8609 0.1724"
+  expect show([fit.intercept.value, fit.noise, fit.residuals[0], fit.log_likelihood])
+    == "23.3382 1.3484 0.4963 -30.3231"
+}

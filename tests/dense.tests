@@ -55,14 +55,24 @@ pub fn two_way_limit(weights: Matrix) -> F64 {
   1.0 / (largest * (1.0 - radius(feedback(weights, 1.0 / largest))))
 }
 
-// The parameters are the influence, the noise's deviation, and a coefficient for each column.
-pub data Plain { weights: Matrix, values: List<F64>, columns: Matrix }
+// The parameters are the influence, the noise's deviation, and a coefficient for each column. In
+// the error model, the carryover takes the influence's place.
+pub data Plain { weights: Matrix, values: List<F64>, columns: Matrix, is_error: Bool = false }
 
 pub fn Plain.residuals(self, parameters: [F64]) -> List<F64> {
   own_part = times(feedback(@weights, parameters[0]), @values)
+  columns = @columns_at(parameters[0])
   List.filled_by(@values.size, i => {
-    own_part[i] - sum_over(@columns.size, k => @columns[k][i] * parameters[2 + k])
+    own_part[i] - sum_over(columns.size, k => columns[k][i] * parameters[2 + k])
   })
+}
+
+fn Plain.columns_at(self, carryover: F64) -> Matrix {
+  if @is_error {
+    @columns.map(column => times(feedback(@weights, carryover), column))
+  } else {
+    @columns
+  }
 }
 
 pub fn Plain.log_likelihood(self, parameters: [F64]) -> F64 {
@@ -75,8 +85,9 @@ pub fn Plain.log_likelihood(self, parameters: [F64]) -> F64 {
 // The parameters with this influence, and the coefficients and the noise that are best for it.
 pub fn Plain.best_at(self, influence: F64) -> List<F64> {
   own_part = times(feedback(@weights, influence), @values)
-  products = @columns.map(column => times(@columns, column))
-  coefficients = times(invert(products).0, times(@columns, own_part))
+  columns = @columns_at(influence)
+  products = columns.map(column => times(columns, column))
+  coefficients = times(invert(products).0, times(columns, own_part))
   residuals = @residuals([influence, 0.0] + coefficients)
   noise = (sum_over(residuals.size, i => residuals[i].powi(2)) / F64(residuals.size)).sqrt()
   [influence, noise] + coefficients

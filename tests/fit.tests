@@ -28,7 +28,8 @@ fn two_way_case(seed: Int, weighting: Weighting, model: Model, share: F64) -> Ca
 // The first five are one-way maps. The rest are two-way, with echoes that don't fade.
 fn fixed_case(number: Int, weighting: Weighting, model: Model) -> Case {
   if number < 5 {
-    random_case(number, weighting, model)
+    // Map 4's best carryover is at the edge, so the error model takes the next five.
+    random_case(if model is :error { number + 5 } else { number }, weighting, model)
   } else {
     two_way_case(number, weighting, model, 0.5)
   }
@@ -41,14 +42,21 @@ fn case_of(
   model: Model,
   edit rng: Rng,
 ) -> Case {
-  pushes =
-    List.filled_by(16, i => 1.0 + 2.0 * predictors[0][i] - predictors[1][i] + 0.3 * rng.normal())
-  values = dense.times(dense.invert(dense.feedback(sample.weights, influence)).0, pushes)
+  trend = List.filled_by(16, i => 1.0 + 2.0 * predictors[0][i] - predictors[1][i])
+  noise = maps.noise(16, edit rng).map(item => 0.3 * item)
+  (echoes, _) = dense.invert(dense.feedback(sample.weights, influence))
+  values = if model is :error {
+    disturbances = dense.times(echoes, noise)
+    List.filled_by(16, i => trend[i] + disturbances[i])
+  } else {
+    dense.times(echoes, List.filled_by(16, i => trend[i] + noise[i]))
+  }
+
   columns = columns_of(sample.weights, predictors, model)
   Case {
     neighbors: sample.neighbors,
     predictors,
-    plain: Plain { weights: sample.weights, values, columns },
+    plain: Plain { weights: sample.weights, values, columns, is_error: model is :error },
   }
 }
 
@@ -67,7 +75,7 @@ fn columns_of(weights: Matrix, predictors: Matrix, model: Model) -> Matrix {
 // The fit's estimates in the plain version's order. The noise has no standard error.
 fn estimates_of(fit: Fit) -> List<Estimate> {
   var all: List<Estimate> = [
-    fit.influence,
+    fit.carryover else fit.influence,
     Estimate { value: fit.noise, standard_error: 0.0 },
     fit.intercept,
   ]
@@ -81,7 +89,7 @@ fn estimates_of(fit: Fit) -> List<Estimate> {
 }
 
 test "the fit is a peak of the textbook's likelihood, whose curvature gives its errors" {
-  model = each(Model.lag, Model.durbin)
+  model = each(Model.error, Model.lag, Model.durbin)
   Case { neighbors, predictors, plain } = fixed_case(each(0..7), each(Weighting.all), model)
   fit = moran.fit(neighbors, plain.values, predictors, model)
   estimates = estimates_of(fit)
@@ -133,7 +141,8 @@ fn expect_no_spillover(fit: Fit) {
 fn Case.experiment(self, model: Model, predictor: Size, parameters: [F64]) -> [F64; 3] {
   weights = @plain.weights
   n = weights.size
-  (echoes, _) = dense.invert(dense.feedback(weights, parameters[0]))
+  (echoes, _) =
+    dense.invert(dense.feedback(weights, if model is :error { 0.0 } else { parameters[0] }))
   before = predict(echoes, columns_of(weights, @predictors, model), parameters)
   var changes = [0.0; 3]
   for place in 0..n {
@@ -158,7 +167,7 @@ fn predict(echoes: Matrix, columns: Matrix, parameters: [F64]) -> List<F64> {
 }
 
 test "the effects are what happens in the fitted model when a predictor is raised" {
-  model = each(Model.lag, Model.durbin)
+  model = each(Model.error, Model.lag, Model.durbin)
   case = fixed_case(each(0..7), each(Weighting.all), model)
   fit = moran.fit(case.neighbors, case.plain.values, case.predictors, model)
   parameters = estimates_of(fit).map(estimate => estimate.value)
@@ -171,7 +180,7 @@ test "the effects are what happens in the fitted model when a predictor is raise
       slopes = dense.gradient(parameters, near => case.experiment(model, predictor, near)[kind])
       spread = dense.times(covariance, slopes)
       variance = sum_over(slopes.size, k => slopes[k] * spread[k])
-      expect (estimate.standard_error / variance.sqrt()).is_near(1.0, 1e-4)
+      expect estimate.standard_error.is_near(variance.sqrt(), 1e-4 * variance.sqrt())
     }
   }
 }
@@ -183,14 +192,29 @@ test "the effects are right on any map that has a fit" (
 ) {
   case = random_case(seed, weighting, model)
   fit = moran.fit(case.neighbors, case.plain.values, case.predictors, model) catch problem {
-    expect problem == :runaway_influence
+    expect problem == :runaway_influence and case.is_best_at_edge()
     return
   }
 
   case.expect_effects(model, fit)
 }
 
+fn Case.is_best_at_edge(self) -> Bool {
+  edge = -(1.0 - 1e-9) / dense.radius(@plain.weights)
+  heights = List.filled_by(40, step => @plain.profile(edge * (1.0 - F64(step) / 20.0)))
+  heights.all(height => height <= heights[0])
+}
+
+test "a carryover is refused if it's most likely at the edge" {
+  case = random_case(4, :as_given, :error)
+  expect case.is_best_at_edge()
+  expect moran.fit(
+    case.neighbors, case.plain.values, case.predictors, :error,
+  ) fails :runaway_influence
+}
+
 fn Case.expect_effects(self, model: Model, fit: Fit) {
+  if model is :error { expect_no_spillover(fit) }
   parameters = estimates_of(fit).map(estimate => estimate.value)
   expect fit.log_likelihood.is_near(@plain.log_likelihood(parameters), 1e-8)
   for kind, estimate in [fit.effects[1].direct, fit.effects[1].spillover, fit.effects[1].total] {
@@ -209,7 +233,7 @@ test "a two-way map gets the most likely influence in its whole range, and the r
   case.expect_effects(model, fit)
 
   (low, high) = (dense.two_way_limit(case.plain.weights), 1.0 / dense.radius(case.plain.weights))
-  expect low < fit.influence.value < high
+  expect low < (fit.carryover else fit.influence).value < high
   for step in 1..40 {
     expect fit.log_likelihood >= case.plain.profile(low + (high - low) * F64(step) / 40.0) - 1e-9
   }
@@ -315,6 +339,7 @@ test "the ordinary model needs one place fewer" {
   row = Neighbors.mutual(3, moran.grid_links(1, 3))
   (values, x) = ([1.0, 2.0, 4.0], [0.0, 1.0, 0.5].list())
   expect moran.fit(row, values, [x], :ordinary) succeeds
+  expect moran.fit(row, values, [x], :error) fails :too_few_places(4)
   expect moran.fit(row, values, [x, x], :ordinary) fails :too_few_places(4)
 
   with_island = Neighbors.mutual(3, moran.grid_links(1, 2))
@@ -326,7 +351,7 @@ test "a model without an influence refuses bad data, but not the neighbors' valu
   var rng = random.new(1)
   (x, y) = (maps.noise(9, edit rng), maps.noise(9, edit rng))
   Sample { neighbors: grid, weights } = maps.sample_of(9, moran.grid_links(3, 3), :average)
-  model = Model.ordinary
+  model = each(Model.ordinary, Model.error)
   expect moran.fit(grid, y[1..], [x], model) fails :wrong_value_count
   expect moran.fit(grid, y[1..] + [F64.nan()], [x], model) fails :bad_value(8)
   expect moran.fit(grid, y, [x + x], model) fails :bad_predictor(0)

@@ -59,7 +59,8 @@ test "a study of a few classes of 30 is never refused" (
   predictor = maps.noise(30 * count, edit rng)
   values = predictor.map(x => x + rng.normal())
   classes = Neighbors.mutual(30 * count, maps.classes(count, 30), weighting)
-  influence = moran.fit(classes, values, [predictor], model).influence.value
+  fit = moran.fit(classes, values, [predictor], model)
+  influence = (fit.carryover else fit.influence).value
   unit = if weighting is :average { 1.0 } else { 29.0 }
   expect -29.0 < influence * unit < 1.0
 }

@@ -62,15 +62,16 @@ test "on one-way loops, the answer is the most likely influence, and beats the e
   edge = -(1.0 - 1e-12) / dense.radius(weights)
   (echoes, _) = dense.invert(dense.feedback(weights, edge * (1.0 - 0.6 * rng.float())))
   values = dense.times(echoes, maps.noise(size, edit rng))
-  plain = Plain { weights, values, columns }
+  plain = Plain { weights, values, columns, is_error: model is :error }
   heights = List.filled_by(120, step => plain.profile(edge * (1.0 - F64(step) / 60.0)))
   fit = moran.fit(neighbors, values, [predictor], model) catch problem {
     expect problem == :runaway_influence and heights.all(height => height <= heights[0])
     return
   }
 
-  expect fit.influence.value.abs() < -edge and fit.log_likelihood > heights[0] + 1e-12
-  expect fit.log_likelihood.is_near(plain.profile(fit.influence.value), 1e-8)
+  strength = (fit.carryover else fit.influence).value
+  expect strength.abs() < -edge and fit.log_likelihood > heights[0] + 1e-12
+  expect fit.log_likelihood.is_near(plain.profile(strength), 1e-8)
   expect heights.all(height => height <= fit.log_likelihood + 1e-9)
 }
 
