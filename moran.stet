@@ -1,11 +1,12 @@
 // Do neighbors look alike? Moran's statistic over any neighbor relation.
 //
 // Build `Neighbors` from links, and then call `overall` for the whole map's score, `local` for each
-// place's label, or `fit` for a regression with spillover.
+// place's label, `fit` for a regression with spillover, or `compare` to choose a model for it.
 
 pub module
 
 import random { Rng }
+import ./src/comparison
 import ./src/correction
 import ./src/evidence
 import ./src/grid
@@ -103,4 +104,15 @@ pub type ResidualTest = residual_test.ResidualTest
 pub fn test_residuals(relation: Neighbors, values: [F64], predictors: [List<F64>]) -> ResidualTest
     fails Problem {
   residual_test.measure(relation, values, predictors)
+}
+
+pub type Comparison = comparison.Comparison
+pub type Candidate = comparison.Candidate
+pub type Outcome = comparison.Outcome
+pub type Rating = comparison.Rating
+
+// Tests the residuals, fits all four models, and chooses the one with the lowest BIC.
+pub fn compare(relation: Neighbors, values: [F64], predictors: [List<F64>]) -> Comparison
+    fails Problem {
+  comparison.compare(relation, values, predictors)
 }

@@ -30,6 +30,12 @@ pub table Model | has_influence: Bool {
   durbin        | true
 }
 
+// Counts the noise, any influence or carryover, and each intercept and coefficient.
+internal fn Model.parameter_count(self, predictor_count: Size, has_isolated_offset: Bool) -> Int {
+  coefficients = predictor_count * if self is :durbin { 2 } else { 1 }
+  1 + Int(self is not :ordinary) + 1 + Int(has_isolated_offset) + coefficients
+}
+
 pub data Estimate { value: F64, standard_error: F64 }
 
 // What a model rules out.
@@ -124,10 +130,8 @@ fn check_data(neighbors: Neighbors, values: [F64], predictors: [List<F64>], mode
     }
   }
 
-  // The noise, any influence or carryover, and each intercept and coefficient take a place each.
-  intercepts = 1 + Int(neighbors.rows.any(row => row.members.is_empty()))
-  coefficients = predictors.size * if model is :durbin { 2 } else { 1 }
-  needed = 1 + Int(model is not :ordinary) + intercepts + coefficients
+  // Each parameter takes a place.
+  needed = model.parameter_count(predictors.size, neighbors.rows.any(row => row.members.is_empty()))
   if place_count < needed { fail :too_few_places(needed) }
   if are_all_equal(values) { fail :no_variation }
 }
