@@ -54,6 +54,24 @@ test "a two-way map is never refused as runaway" (seed: u32, weighting: Weightin
   expect fit.log_likelihood.is_finite()
 }
 
+test "a comparison gives finite numbers or a refusal" (seed: u32, weighting: Weighting) {
+  var rng = random.new(seed)
+  n = rng.between(5, 9)
+  weights = awkward_numbers(n * n, edit rng)
+  pairs = List.filled_by(n * n, at => Link { from: at / n, to: at % n, weight: weights[at] })
+  neighbors =
+    Neighbors.directed(n, pairs.filter(link => link.from != link.to and rng.chance(0.4)), weighting)
+  (values, predictor) = (awkward_numbers(n, edit rng), awkward_numbers(n, edit rng))
+  found = moran.compare(neighbors, values, [predictor]) catch _ { return }
+
+  tested = found.residual_test
+  expect [tested.score, tested.expected, tested.deviation].all(number => number.is_finite())
+  expect 0.0 <= tested.p_value() <= 1.0
+  for candidate in found.candidates {
+    if candidate.outcome is :fitted(rating) { expect rating.bic.is_finite() }
+  }
+}
+
 test "a refusal says where the trouble is" {
   expect "{Problem.repeated_link(2, 5)}" == "place 2 is linked to place 5 more than once"
   expect "{Problem.bad_value(7)}" == "the value of place 7 isn't finite"
