@@ -103,6 +103,11 @@ pub type ResidualTest = residual_test.ResidualTest
 // Asks whether neighbors still look alike once the ordinary model has allowed for the predictors.
 pub fn test_residuals(relation: Neighbors, values: [F64], predictors: [List<F64>]) -> ResidualTest
     fails Problem {
+  claim succeeds == (fit(relation, values, predictors, :ordinary) succeeds)
+  claim if fit(relation, values, predictors, :ordinary) fails problem {
+    fails same and same == problem
+  }
+
   residual_test.measure(relation, values, predictors)
 }
 
@@ -114,5 +119,22 @@ pub type Rating = comparison.Rating
 // Tests the residuals, fits all four models, and chooses the one with the lowest BIC.
 pub fn compare(relation: Neighbors, values: [F64], predictors: [List<F64>]) -> Comparison
     fails Problem {
+  claim succeeds == (fit(relation, values, predictors, :ordinary) succeeds)
+  claim if fit(relation, values, predictors, :ordinary) fails problem {
+    fails same and same == problem
+  }
+
+  claim if succeeds { result.is_in_order() and result.is_well_chosen() }
+  claim if succeeds {
+    every candidate in result.candidates {
+      match candidate.outcome {
+        :fitted(rating) => fit(relation, values, predictors, candidate.model) succeeds
+          and identical(rating.fit, fit(relation, values, predictors, candidate.model))
+        :refused(problem) =>
+          fit(relation, values, predictors, candidate.model) fails same and same == problem
+      }
+    }
+  }
+
   comparison.compare(relation, values, predictors)
 }

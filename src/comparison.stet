@@ -36,6 +36,24 @@ pub fn Comparison.chosen_fit(self) -> Fit? {
 
 pub fn compare(neighbors: Neighbors, values: [F64], predictors: [List<F64>]) -> Comparison
     fails Problem {
+  claim succeeds == (regression.fit(neighbors, values, predictors, :ordinary) succeeds)
+  claim if regression.fit(neighbors, values, predictors, :ordinary) fails problem {
+    fails same and same == problem
+  }
+
+  claim if succeeds { result.is_in_order() and result.is_well_chosen() }
+  claim if succeeds {
+    every candidate in result.candidates {
+      match candidate.outcome {
+        :fitted(rating) => regression.fit(neighbors, values, predictors, candidate.model) succeeds
+          and identical(rating.fit, regression.fit(neighbors, values, predictors, candidate.model))
+        :refused(problem) => regression.fit(
+          neighbors, values, predictors, candidate.model,
+        ) fails same and same == problem
+      }
+    }
+  }
+
   tested = residual_test.measure(neighbors, values, predictors)
   candidates = Model.all.map(model => Candidate {
     model,
@@ -72,4 +90,33 @@ fn choose(candidates: [Candidate]) -> Size? {
     one.outcome is :fitted(own)
       and not candidates.any(other => other.outcome is :fitted(rival) and own.bic > rival.bic + tie)
   })
+}
+
+pub spec fn Comparison.is_in_order(self) -> Bool {
+  @candidates.size == 4
+    and @candidates[0].model is :ordinary
+    and @candidates[1].model is :error
+    and @candidates[2].model is :lag
+    and @candidates[3].model is :durbin
+}
+
+// A model is chosen only if it has a fit, and is the first that no other clearly beats. None is if
+// any is exact or runaway.
+pub spec fn Comparison.is_well_chosen(self) -> Bool {
+  if @candidates.any(
+    one => one.outcome is :refused(:no_noise) or one.outcome is :refused(:runaway_influence)
+  ) {
+    @chosen is none
+  } else {
+    every at in 0..@candidates.size {
+      (@chosen == @candidates[at].model)
+        == (@is_unbeaten(at) and every earlier in 0..at { not @is_unbeaten(earlier) })
+    }
+  }
+}
+
+spec fn Comparison.is_unbeaten(self, at: Int) -> Bool {
+  @candidates.get(at)?.outcome is some(:fitted(own)) and every other in @candidates {
+    if other.outcome is :fitted(rival) { not (own.bic > rival.bic + 0.000_001) }
+  }
 }

@@ -116,6 +116,11 @@ pub fn fit(neighbors: Neighbors, values: [F64], predictors: [List<F64>], model: 
 // The ordinary model's columns. This fails whenever that model does, even by an overflow.
 pub fn ordinary_basis(neighbors: Neighbors, values: [F64], predictors: [List<F64>]) -> Basis
     fails Problem {
+  claim succeeds == (fit(neighbors, values, predictors, :ordinary) succeeds)
+  claim if fit(neighbors, values, predictors, :ordinary) fails problem {
+    fails same and same == problem
+  }
+
   _ = fit(neighbors, values, predictors, :ordinary)
   Design(neighbors, neighbors.weight_unit(), predictors, :ordinary).basis
 }

@@ -33,6 +33,11 @@ pub fn ResidualTest.p_value(self) -> F64 {
 
 pub fn measure(neighbors: Neighbors, values: [F64], predictors: [List<F64>]) -> ResidualTest
     fails Problem {
+  claim succeeds == (regression.fit(neighbors, values, predictors, :ordinary) succeeds)
+  claim if regression.fit(neighbors, values, predictors, :ordinary) fails problem {
+    fails same and same == problem
+  }
+
   basis = regression.ordinary_basis(neighbors, values, predictors)
   residuals = basis.solve(scale(values).items).residuals
 
