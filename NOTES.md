@@ -34,7 +34,7 @@ None.
 - The regression is the spatial lag model, by maximum likelihood, or the ordinary, spatial error or spatial Durbin model on request.
 - In the ordinary and error models, the influence and every spillover are exactly 0, with a standard error of 0 and a p-value of 1. The direct and total effects equal the coefficient, and the residuals are the noise.
 - The error model's carryover has the influence's range and its rule for running away. A fit that becomes exact at a limit of that range is refused as exact.
-- With `:as_given` weights, the fit depends on where the values have their zero, as in the textbook. README.md has to warn of that.
+- With `:as_given` weights, a lag or Durbin fit depends on where the values have their zero, as in the textbook. README.md has to warn of that.
 - A map is two-way if every link of positive weight has a reverse of exactly the same weight as given, before any averaging.
 - On a two-way map, the influence lies strictly between the first values on each side of 0 at which the model has no single solution. On any other map, it may go only as far below 0 as above, and a best fit at that edge is refused.
 - An influence counts as no more likely than the edge unless its log likelihood is higher by 1e-12 for each place.

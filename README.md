@@ -7,6 +7,8 @@ Do neighbors look alike? This Stet package measures spatial autocorrelation over
 | `moran.overall` | Moran's I for the whole map, and its p-value from reshuffles |
 | `moran.local` | One label for each place: a hot spot, a cold spot, a local exception, not significant or isolated |
 | `moran.fit` | A regression in which neighbors influence one another, with direct and spillover effects |
+| `moran.test_residuals` | Whether neighbors still look alike once the predictors are allowed for |
+| `moran.compare` | That test, four regression models, and which of them to choose |
 
 ## A first program
 
@@ -89,20 +91,78 @@ A place's `evidence` has its local Moran's I and its two-sided p-value, from res
 
     value = influence × neighbors' values + intercept + coefficients × predictors + noise
 
-Pass `:durbin` as a fourth argument to add the neighbors' predictors. Isolated places get an intercept of their own, so on a map with islands the fit differs from the textbook's.
+A fourth argument picks another model. Isolated places get an intercept of their own in each, so on a map with islands the fit differs from the textbook's.
 
-With `:as_given` weights, the fit depends on where the values have their zero, so Celsius and kelvins give different answers. Averaged weights don't have that trouble.
+| Model | Why neighbors look alike | Spillover |
+|-|-|-|
+| `:ordinary` | Only because their predictors do | None |
+| `:error` | They share something unmeasured, such as soil. A disturbance takes the place of the noise, and is `carryover` × neighbors' disturbances + noise | None |
+| `:lag` | They follow each other's values | Yes |
+| `:durbin` | They follow each other's values and predictors | Yes |
 
-A coefficient isn't a predictor's effect here, because a change echoes through the neighbors. So read `fit.effects[k]`. Raising predictor k by 1 at one place changes that place by `direct`, and all the others together by `spillover`, on average. Each is an `Estimate` with a `value`, a `standard_error` and a `p_value()`. The errors assume many places, and normal noise of one size.
+In the first two, `influence` and every `spillover` are exactly 0, and `direct` and `total` equal the coefficient. Only the error model has a `fit.carryover`. In every model, `residuals` is the noise.
+
+With `:as_given` weights, a lag or Durbin fit depends on where the values have their zero, so Celsius and kelvins give different answers. Averaged weights don't have that trouble.
+
+In those two models a coefficient isn't a predictor's effect, because a change echoes through the neighbors. So read `fit.effects[k]`. Raising predictor k by 1 at one place changes that place by `direct`, and all the others together by `spillover`, on average. Each is an `Estimate` with a `value`, a `standard_error` and a `p_value()`. The errors assume many places, and normal noise of one size.
+
+### Choosing a model
+
+Shared noise can pass for spillover, and the lag model will then report one that isn't there. So compare the models before you trust it:
+
+```stet
+import geo/moran { Neighbors }
+
+fn main() {
+  harvest = [31, 34, 33, 32, 35, 24, 23, 25, 29, 29, 21, 21, 25, 32, 22, 20].map(n => F64(n))
+  fertilizer = [3, 4, 4, 5, 6, 0, 1, 3, 1, 2, 0, 1, 0, 4, 0, 0].map(n => F64(n))
+  field = Neighbors.mutual(16, moran.grid_links(4, 4))
+
+  comparison = moran.compare(field, harvest, [fertilizer])
+  Console.print("residuals: p = {comparison.residual_test.p_value().to_fixed(4)}")
+  for candidate in comparison.candidates {
+    match candidate.outcome {
+      :fitted(rating) => Console.print("{candidate.model.name}: BIC {rating.bic.to_fixed(2)}")
+      :refused(problem) => Console.print("{candidate.model.name}: {problem}")
+    }
+  }
+
+  if comparison.chosen is some(model) and comparison.chosen_fit() is some(fit) {
+    Console.print("chose {model.name}, with a spillover of {fit.effects[0].spillover.value}")
+  }
+}
+```
+```text
+residuals: p = 0.0007
+ordinary: BIC 81.42
+error: BIC 71.74
+lag: BIC 73.15
+durbin: BIC 71.87
+chose error, with a spillover of 0
+```
+
+A rating has the model's `fit`, its `parameter_count` and its `bic`, which is that count × ln(places) − 2 × log likelihood. The lowest BIC is chosen, and a tie within 0.000001 goes to the first. A refused model is passed over. But if one is refused as exact (`:no_noise`) or as runaway, it might be the best, so `chosen` is none. `compare` itself fails only when the ordinary model does.
+
+- **A small gap in BIC is weak evidence.** A gap under about 2 says very little. Above, the lag model is only 1.4 behind, and it reports a spillover of 1.75.
+- **P-values don't allow for the choosing.** They treat the model as fixed before you saw the data, so the chosen model's can be too small.
+
+Don't pass a regression's residuals to `overall`. Fitting ties them together, so reshuffling them raises false alarms. `moran.test_residuals(neighbors, values, predictors)` gives the same `score` for the ordinary model's residuals, with its exact mean (`expected`) and `deviation` under independent normal noise. Its two-sided `p_value()` is from the normal curve, and is 1 where the score can't vary.
 
 ### The range of the influence
 
+All of this section holds for the error model's carryover too.
+
 The influence stays below the first value above 0 at which the model has no single solution. With averaged weights that's 1, unless one-way links lead from everywhere to isolated places. How far it may go below 0 depends on the map:
 
-- **A two-way map** is one where every link has a reverse of exactly the same weight, as given. That's every `mutual` map, and a `directed` one that lists each link from both ends. There the influence stays above the first value below 0 at which the model has no single solution. For classes of 4 with averaged weights that's -3, and for classes of 30 it's -29. There's always a best fit inside this range.
+- **A two-way map** is one where every link has a reverse of exactly the same weight, as given. That's every `mutual` map, and a `directed` one that lists each link from both ends. There the influence stays above the first value below 0 at which the model has no single solution. For classes of 4 with averaged weights that's -3, and for classes of 30 it's -29. There's always a best fit inside this range, unless the fit becomes exact at one of its limits, which fails with `:no_noise`.
 - **On any other map,** it may go only as far below 0 as above, which is as far as its echoes fade. If no influence inside is more likely than that lower edge, `fit` fails with `:runaway_influence`.
 
-`fit` returns the most likely influence in the range, even where one-way loops give the likelihood several peaks. Log likelihoods within 1e-12 for each place count as tied. A higher peak can be missed on only one kind of map: one with long one-way chains, where the influence would multiply a change by more than a float can hold, about 1e308. The search may take that point for the edge.
+`fit` returns the most likely influence in the range, even where the likelihood has several peaks, as it can with one-way loops, and on any map for the error model. Log likelihoods within 1e-12 for each place count as tied, as do those that only rounding tells apart. A higher peak can be missed in two places, each of which the search may take for the edge:
+
+- On long one-way chains, beyond where the influence would multiply a change by more than a float can hold, about 1e308.
+- In the error model, beyond where the carryover magnifies rounding until it hides the noise or the differences between predictors. That takes one-way chains, or weights many orders of magnitude apart, and with averaged weights it's always more than 1 from 0. The search is coarser as it nears that point.
+
+On a map without loops, the range has no end. If the error model's likelihood levels off as the carryover grows, or doesn't depend on it, the fit is refused as runaway.
 
 With only a few groups, such as classes, the influence's standard error is rough, however many places each group has. So are the p-values that depend on it.
 
@@ -121,7 +181,9 @@ These times are from [bench/main.stet](bench/main.stet) on four cores, for grids
 - One significant hub with 1,000 neighbors, among 10,000 places, with the default options.
 - A `level` of 0.00001 on 400 places.
 
-On a network with no geography, `fit` grows with the cube of the size: 3,000 places with five random links each took about a minute. A few hubs don't slow it much, which [bench/shapes.stet](bench/shapes.stet) checks. On a map that isn't two-way, a best fit at the lower edge, or a very flat one near it, takes several times as long as usual.
+On these grids the error model takes one to two times as long as the lag model, and `compare` three to five times. The ordinary model and `test_residuals` take time in step with the links on any map, and under a second for a million links and two predictors. [bench/compare.stet](bench/compare.stet) times those two and `compare`.
+
+On a network with no geography, each of the other models grows with the cube of the size: 3,000 places with five random links each took about a minute. A few hubs don't slow it much, which [bench/shapes.stet](bench/shapes.stet) checks. On a map that isn't two-way, a best fit at the lower edge, or a very flat one near it, takes several times as long as usual.
 
 ## What's proved, and what's tested
 
@@ -151,6 +213,13 @@ The proofs are about calls that return, and assume the claims of Stet's own libr
 - Proved: both refuse values that are missing, not finite or all the same, and `fit` refuses a predictor with a number that's missing or not finite. `overall` refuses other values only with `:no_links` or `:overflow`.
 - Proved: `p_alike` and `p_unlike` are above 0 and at most 1. A fit has effects for each predictor, and every `Estimate` in it is finite.
 - Only tested: the other refusals, that good data gets an answer, and the answers themselves. The overall score is compared with the textbook's formula, and its p-values with trying every arrangement of a small map. The regression and its errors are compared with a plain version on full matrices, and the effects with raising each predictor at each place in turn.
-- Only tested: the influence's range, that the answer is the most likely in it, and that a two-way map gets the same fit from `mutual` and `directed`. The search rules out the rest of the range by the reasoning in [src/likelihood.stet](src/likelihood.stet) and [src/ceiling.stet](src/ceiling.stet), which the prover hasn't checked. Its answers and refusals are compared with a scan of the textbook's likelihood, on generated two-way maps and one-way loops.
+- Proved: the ordinary and error models have an influence and spillovers of exactly 0, with standard errors of 0 and p-values of 1. Their direct and total effects are the coefficient.
+- Only tested: the range of the influence and the carryover, that the answer is the most likely in it, and that a two-way map gets the same fit from `mutual` and `directed`. The search rules out the rest of the range by the reasoning in [src/likelihood.stet](src/likelihood.stet), [src/ceiling.stet](src/ceiling.stet) and [src/disturbance.stet](src/disturbance.stet), which the prover hasn't checked. Its answers and refusals are compared with a scan of the textbook's likelihood, on generated two-way maps and one-way loops.
 
-That the same seed gives the same answers, on one core or several, is only tested. No result has been compared with another package's. The ranges of the options are checked at run time, and so are the indexes in `overall` and `fit`.
+**`test_residuals` and `compare`**
+- Proved: each fails exactly when the ordinary model does, for the same reason.
+- Proved: a comparison has the four models in order, each with exactly the fit or the refusal that it gives alone.
+- Proved: the chosen model is the first whose `bic` no other's beats by more than 0.000001. A refused model is never chosen, and none is if any is refused as exact or as runaway.
+- Only tested: the counts, the BICs, `chosen_fit`, and that no model is less likely than one that it contains. The residuals' score and its moments are compared with Cliff and Ord's formulas on full matrices, and with 1,000 maps of pure noise.
+
+That the same seed gives the same answers, on one core or several, is only tested. No result has been compared with another package's. The ranges of the options are checked at run time, and so are the indexes in `overall`, `fit`, `test_residuals` and `compare`.
