@@ -1,5 +1,5 @@
 // With very little noise, the best fit can be so near a limit of the range that rounding blurs it.
-import moran { Link, Neighbors }
+import moran { Link, Model, Neighbors }
 import random { Rng }
 import ./maps
 
@@ -40,5 +40,6 @@ test "a best fit is found however near it is to a limit where the determinant is
     pattern + blur * (group + F64(member % 2) + 0.5 * rng.float())
   })
 
-  expect 0.0 < 1.0 - moran.fit(neighbors, values, []).influence.value / limit < 100.0 * blur
+  fit = moran.fit(neighbors, values, [], each(Model.lag, Model.error))
+  expect 0.0 < 1.0 - (fit.carryover else fit.influence).value / limit < 100.0 * blur
 }
