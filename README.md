@@ -181,7 +181,7 @@ These times are from [bench/main.stet](bench/main.stet) on four cores, for grids
 - One significant hub with 1,000 neighbors, among 10,000 places, with the default options.
 - A `level` of 0.00001 on 400 places.
 
-On these grids the error model takes one to two times as long as the lag model, and `compare` three to five times. The ordinary model and `test_residuals` take time in step with the links on any map, and under a second for a million links and two predictors. [bench/compare.stet](bench/compare.stet) times those two and `compare`.
+On these grids the error model takes one to two times as long as the lag model, and `compare` about two and a half to five times. The error model also has a cost that grows with the cube of the number of predictors, and is about a second for 150. The ordinary model and `test_residuals` take time in step with the links on any map, and under a second for a million links and two predictors. [bench/compare.stet](bench/compare.stet) times those two and `compare`.
 
 On a network with no geography, each of the other models grows with the cube of the size: 3,000 places with five random links each took about a minute. A few hubs don't slow it much, which [bench/shapes.stet](bench/shapes.stet) checks. On a map that isn't two-way, a best fit at the lower edge, or a very flat one near it, takes several times as long as usual.
 
