@@ -1,7 +1,7 @@
 # Notes
 
 ## Open questions
-None.
+- Should a place that has no neighbors, and is off the watch list, be "isolated" or "not tested"? The watch list's ticket calls every place off the list "not tested", even for an empty list, but SPEC.md and rule 2 call every place without neighbors isolated. Rule 2 is kept, so it's labeled and listed as isolated. It has no evidence and isn't counted in the correction either way.
 
 ## Rules that must always hold
 1. Every place gets exactly one label.
@@ -16,12 +16,20 @@ None.
 10. No model is less likely, beyond rounding, than one that it contains. Every model contains the ordinary one, and Durbin contains lag. With averaged weights and no link into an isolated place, Durbin contains error too.
 11. Each fit or refusal in a comparison is exactly what that model gives alone, and a refused model is never chosen.
 12. The ordinary and error models never report a spillover.
+13. A place off the watch list is never declared a hot spot, a cold spot or an exception.
+14. A tested place has the same standardized value, neighbors' mean and local score as it has with no watch list.
+15. With the same seed, a watch list of every place gives exactly the answer that no list gives.
 
 ## Other rules
 - A link of weight 0 is no link. A link from a place to itself is refused.
 - A repeated link is refused, but `mutual` takes a pair from both ends if the two weights are exactly equal.
 - An isolated place's value counts in the mean, the spread, the reshuffles and the regression, but not in the correction. In the regression, isolated places share an intercept of their own.
 - The correction is Benjamini and Hochberg's, or Bonferroni's on request. It can't be turned off, and it applies to cold spots and exceptions too.
+- With a watch list, the places tested are those on it that have neighbors, and the correction counts only them. The whole map still gives the mean, the spread, the neighbors' values and the values that are reshuffled.
+- A place with neighbors that's off the watch list is labeled as not tested, and gets no evidence and no reshuffles.
+- A watch list's order and repeats don't matter. An empty one tests nothing, and its cutoff is the level.
+- A watch list with a number that isn't a place, such as a negative one, is refused with the first such number in the list's own order. Bad values are refused before a bad list.
+- README.md has to warn that a watch list must be picked before looking at the values.
 - Random numbers come from a `random.Rng` that the caller seeds.
 - `local` never gives up on a place, and never puts a formula in place of reshuffles, however long they take. README.md has to warn of that.
 - Amounts within 1e-10 standard deviations of each other are ties, and a tie counts against significance.
