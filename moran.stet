@@ -17,6 +17,7 @@ import ./src/problem
 import ./src/regression
 import ./src/residual_test
 import ./src/values { are_ordinary, vary_across }
+import ./src/watch_list { first_stray }
 
 pub type Problem = problem.Problem
 
@@ -58,14 +59,18 @@ pub type Evidence = evidence.Evidence
 pub type Correction = correction.Correction
 pub type Level = correction.Level
 
-// Labels each place by comparing its neighbors with reshuffles of every value but its own.
+// Labels each place by comparing its neighbors with reshuffles of every value but its own. With a
+// watch list, only the places on it are tested. Pick those before you look at the values.
 pub fn local(
   relation: Neighbors,
   values: [F64],
   edit rng: Rng,
   options: LocalOptions = LocalOptions {},
+  watch_list: [Int]? = none,
 ) -> Local fails Problem {
-  claim succeeds == (values.size == relation.place_count() and values.all(x => x.is_finite()))
+  spec are_good = values.size == relation.place_count() and values.all(x => x.is_finite())
+
+  claim succeeds == (are_good and first_stray(watch_list, values.size) is none)
   claim if succeeds { result.covers(relation) and result.is_earned(options) }
   claim if succeeds {
     result.is_about(relation, values) and result.follows_counts(options)
@@ -75,7 +80,7 @@ pub fn local(
   claim if succeeds and are_ordinary(values) { result.ranks_highs_above_lows(values) }
   claim never panics except [local.too_many_reshuffles]
 
-  local.label_places(relation, values, edit rng, options)
+  local.label_places(relation, values, edit rng, options, watch_list)
 }
 
 pub type Fit = regression.Fit

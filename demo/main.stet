@@ -72,6 +72,7 @@ table symbol(label: Label) -> Str {
   :low_among_high  => "-"
   :not_significant => "."
   :isolated        => "o"
+  :not_tested      => "?"
 }
 
 fn show(estimate: Estimate) -> Text {

@@ -7,11 +7,19 @@ import ./neighbors { Neighbors, Row, fewer_neighbors_than_places }
 import ./overall { Reshuffles }
 import ./problem { Problem }
 import ./values { check, standardize }
+import ./watch_list { first_stray, mark }
 
 // This doesn't depend on the number of cores, so that the results don't either.
 const batch_count = 64
 
-pub type Label = hot_spot | cold_spot | high_among_low | low_among_high | not_significant | isolated
+pub type Label =
+  | hot_spot
+  | cold_spot
+  | high_among_low
+  | low_among_high
+  | not_significant
+  | isolated
+  | not_tested
 
 pub data LocalOptions {
   level: Level = 0.05,
@@ -23,7 +31,7 @@ pub data LocalOptions {
   reshuffles: Reshuffles = 10_000,
 }
 
-// An isolated place has no evidence.
+// A place that's isolated or not tested has no evidence.
 pub data Place { label: Label, evidence: Evidence? }
 
 pub data Local {
@@ -46,9 +54,11 @@ pub fn label_places(
   values: [F64],
   edit rng: Rng,
   options: LocalOptions,
+  watch_list: [Int]?,
 ) -> Local fails Problem {
-  claim fails
-    == (values.size != neighbors.place_count() or values.any(value => not value.is_finite()))
+  spec are_good = values.size == neighbors.place_count() and values.all(value => value.is_finite())
+
+  claim succeeds == (are_good and first_stray(watch_list, values.size) is none)
   claim if succeeds { result.covers(neighbors) and result.is_earned(options) }
   claim if succeeds {
     result.is_about(neighbors, values) and result.follows_counts(options)
@@ -63,8 +73,14 @@ pub fn label_places(
   claim never uses Deck.deal except [reshuffled_mean]
 
   check(values, neighbors.place_count())
+  watched = mark(watch_list, values.size)
   standard = standardize(values)
-  var all = List.filled_by(values.size, place => observe(place, neighbors.rows[place], standard))
+
+  // A place with no evidence is neither reshuffled nor counted in the correction.
+  var all = List.filled_by(values.size, place => {
+    if watched[place] { observe(place, neighbors.rows[place], standard) } else { none }
+  })
+
   proof evidence.starts_at_one(options.enough_matches)
 
   // No fixed number of reshuffles gives p-values small enough for a large map. So keep doubling it
@@ -78,7 +94,7 @@ pub fn label_places(
 
     round = Round { seed: rng.next(), limit, cutoff, enough_matches: options.enough_matches }
     reshuffle_all(edit all, neighbors, standard, round)
-    found = judge(all, options)
+    found = judge(all, neighbors, options)
     cutoff = found.cutoff
     if not all.any(one => one is some(seen) and is_in_doubt(seen, cutoff, options.enough_matches)) {
       return found
@@ -131,6 +147,9 @@ fn reshuffle_batch(
   claim are_sound(batch, start, neighbors, standard, round.enough_matches)
   claim every at in 0..batch.size { round.leads((old batch)[at], batch[at]) }
 
+  // A deck is as large as the map, and a short watch list leaves most batches no use for one.
+  if batch.all(one => one is none) { return }
+
   var rng = random.stream(round.seed, start), deck = Deck(standard.size)
   for at in 0..batch.size {
     invariant are_sound(batch, start, neighbors, standard, round.enough_matches)
@@ -182,7 +201,8 @@ fn reshuffle_place(
   }
 }
 
-fn judge(all: [Evidence?], options: LocalOptions) -> Local {
+fn judge(all: [Evidence?], neighbors: Neighbors, options: LocalOptions) -> Local {
+  proved require all.size == neighbors.place_count()
   proved require all.all(one => if one is some(seen) { seen.p_value > 0.0 } else { true })
 
   claim never panics
@@ -191,15 +211,22 @@ fn judge(all: [Evidence?], options: LocalOptions) -> Local {
   claim every place in 0..all.size { identical(result.places[place].evidence, all[place]) }
 
   cutoff = correction.cutoff(p_values(all), options.level, options.correction)
-  places = all.map(one => Place { label: label_of(one, cutoff), evidence: one })
+  places = List.filled_by(all.size, place => {
+    Place {
+      label: label_of(all[place], neighbors.is_isolated(place), cutoff),
+      evidence: all[place],
+    }
+  })
+
   prove identical(places.map(place => place.evidence), all)
   Local { isolated: numbers_labeled(places, :isolated), places, cutoff }
 }
 
 fn p_values(all: [Evidence?]) -> List<F64> { all.filter_map(one => one?.p_value) }
 
-fn label_of(one: Evidence?, cutoff: F64) -> Label {
-  seen = one else return :isolated
+// A place without neighbors is isolated whether or not it's on the watch list.
+fn label_of(one: Evidence?, is_isolated: Bool, cutoff: F64) -> Label {
+  seen = one else return if is_isolated { :isolated } else { :not_tested }
   if seen.p_value <= cutoff {
     quadrant(side_of(seen.deviation), side_of(seen.neighbors_deviation))
   } else {
@@ -261,10 +288,10 @@ pub spec fn Local.is_earned(self, options: LocalOptions) -> Bool {
 }
 
 pub spec fn Place.fits_evidence(self, cutoff: F64) -> Bool {
-  seen = @evidence else return @label is :isolated
+  seen = @evidence else return @label is :isolated | :not_tested
   passes = seen.p_value <= cutoff
   (own, next_door) = (seen.deviation, seen.neighbors_deviation)
-  @label is not :isolated
+  @label is not :isolated | :not_tested
     and (@label is :hot_spot) == (passes and own > 0.0 and next_door > 0.0)
     and (@label is :cold_spot) == (passes and own < 0.0 and next_door < 0.0)
     and (@label is :high_among_low) == (passes and own > 0.0 and next_door < 0.0)
@@ -343,7 +370,7 @@ spec fn is_sound(
   enough_matches: Size,
 ) -> Bool {
   row = neighbors.rows.get(place) else return false
-  seen = one else return row.members.is_empty()
+  seen = one else return true
   not row.members.is_empty()
     and seen.describes(place, row, standard)
     and seen.follows_counts(enough_matches)

@@ -15,6 +15,7 @@ pub type Problem =
   | redundant_neighbors
   | no_noise
   | overflow
+  | no_such_place(Int)
 
 pub Problem is Shown {
   fn text(self) -> Text {
@@ -34,6 +35,7 @@ pub Problem is Shown {
       :redundant_neighbors => "the predictors already give the neighbors' values exactly"
       :no_noise => "the model fits the values exactly, so no fit is the most likely"
       :overflow => "a total or a result is too large for a float, so use other units"
+      :no_such_place(number) => "there's no place {number}, but it's on the watch list"
     }
   }
 }

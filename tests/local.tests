@@ -67,11 +67,12 @@ test "a label agrees with the caller's own numbers, whatever their unit and thei
         :high_among_low => expect sides == (1.0, -1.0)
         :low_among_high => expect sides == (-1.0, 1.0)
         :not_significant | :isolated => {}
+        :not_tested => panic("there's no watch list")
       }
     }
   }
 
-  expect found.size == Label.all.size
+  expect found == Set.of(Label.all.filter(label => label != :not_tested))
 }
 
 test "a map with no links, no variation or no places still gets its labels" {
