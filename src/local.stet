@@ -147,9 +147,6 @@ fn reshuffle_batch(
   claim are_sound(batch, start, neighbors, standard, round.enough_matches)
   claim every at in 0..batch.size { round.leads((old batch)[at], batch[at]) }
 
-  // A deck is as large as the map, and a short watch list leaves most batches no use for one.
-  if batch.all(one => one is none) { return }
-
   var rng = random.stream(round.seed, start), deck = Deck(standard.size)
   for at in 0..batch.size {
     invariant are_sound(batch, start, neighbors, standard, round.enough_matches)
