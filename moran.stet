@@ -71,12 +71,19 @@ pub fn local(
   spec are_good = values.size == relation.place_count() and values.all(x => x.is_finite())
 
   claim succeeds == (are_good and first_stray(watch_list, values.size) is none)
+  claim if are_good and first_stray(watch_list, values.size) is some(stray) {
+    fails :no_such_place(number) and number == stray
+  }
+
   claim if succeeds { result.covers(relation) and result.is_earned(options) }
   claim if succeeds {
     result.is_about(relation, values) and result.follows_counts(options)
   }
 
   claim if succeeds { result.is_settled(options) }
+  claim if succeeds { result.tests_just(watch_list, relation) }
+  claim if succeeds { result.declares_only(watch_list) }
+  claim if succeeds and watch_list is some([]) { result.cutoff == options.level }
   claim if succeeds and are_ordinary(values) { result.ranks_highs_above_lows(values) }
   claim never panics except [local.too_many_reshuffles]
 

@@ -7,7 +7,7 @@ import ./neighbors { Neighbors, Row, fewer_neighbors_than_places }
 import ./overall { Reshuffles }
 import ./problem { Problem }
 import ./values { check, standardize }
-import ./watch_list { first_stray, mark }
+import ./watch_list { first_stray, is_watched, mark }
 
 // This doesn't depend on the number of cores, so that the results don't either.
 const batch_count = 64
@@ -59,12 +59,17 @@ pub fn label_places(
   spec are_good = values.size == neighbors.place_count() and values.all(value => value.is_finite())
 
   claim succeeds == (are_good and first_stray(watch_list, values.size) is none)
+  claim if are_good and first_stray(watch_list, values.size) is some(stray) {
+    fails :no_such_place(number) and number == stray
+  }
+
   claim if succeeds { result.covers(neighbors) and result.is_earned(options) }
   claim if succeeds {
     result.is_about(neighbors, values) and result.follows_counts(options)
   }
 
   claim if succeeds { result.is_settled(options) }
+  claim if succeeds { result.tests_just(watch_list, neighbors) }
 
   claim never panics except [too_many_reshuffles]
 
@@ -88,6 +93,9 @@ pub fn label_places(
   var limit = options.reshuffles, cutoff = 0.0
   loop {
     invariant are_sound(all, 0, neighbors, standard, options.enough_matches)
+    invariant every place in 0..all.size {
+      (all[place] is not none) == (watched[place] and not neighbors.is_isolated(place))
+    }
 
     invariant (cutoff == 0.0 and limit == options.reshuffles)
       or all.all(one => has_had(one, options.reshuffles, options.enough_matches))
@@ -277,6 +285,25 @@ pub spec fn Local.covers(self, neighbors: Neighbors) -> Bool {
     }
 }
 
+// Just the watched places that have neighbors are tested. The other places with neighbors say so.
+pub spec fn Local.tests_just(self, watch_list: [Int]?, neighbors: Neighbors) -> Bool {
+  @places.size == neighbors.place_count() and every number, place in @places {
+    (place.evidence is not none)
+        == (is_watched(watch_list, number) and not neighbors.is_isolated(number))
+      and (place.label is :not_tested)
+        == (not is_watched(watch_list, number) and not neighbors.is_isolated(number))
+  }
+}
+
+// Nothing is declared about a place that the caller didn't ask about.
+pub spec fn Local.declares_only(self, watch_list: [Int]?) -> Bool {
+  every number, place in @places {
+    if place.label is :hot_spot | :cold_spot | :high_among_low | :low_among_high {
+      is_watched(watch_list, number)
+    }
+  }
+}
+
 // The cutoff is corrected for all the places that were tested, and each label has met it.
 pub spec fn Local.is_earned(self, options: LocalOptions) -> Bool {
   tested = @places.map(place => place.evidence).filter_map(one => one?.p_value)
@@ -339,11 +366,14 @@ spec fn has_had(one: Evidence?, least: Size, enough_matches: Size) -> Bool {
   seen.matches >= enough_matches or seen.is_at_mean() or seen.reshuffles >= least
 }
 
-// A round takes no reshuffles away, and the first gives every place its due.
+// A round tests the same places, takes no reshuffles away, and if it's the first, gives each its
+// due.
 spec fn Round.leads(self, before: Evidence?, after: Evidence?) -> Bool {
-  (if @cutoff == 0.0 { has_had(after, @limit, @enough_matches) }) and every least: Size {
-    if has_had(before, least, @enough_matches) { has_had(after, least, @enough_matches) }
-  }
+  (before is none) == (after is none)
+    and (if @cutoff == 0.0 { has_had(after, @limit, @enough_matches) })
+    and every least: Size {
+      if has_had(before, least, @enough_matches) { has_had(after, least, @enough_matches) }
+    }
 }
 
 // This is the evidence so far for the places from `start` on.

@@ -3,9 +3,22 @@ import ./problem { Problem }
 
 // Says for each place whether it's watched, so the list's order and repeats go no further.
 pub fn mark(watch_list: [Int]?, place_count: Size) -> List<Bool> fails Problem {
+  claim never panics
+  claim succeeds == (first_stray(watch_list, place_count) is none)
+  claim if first_stray(watch_list, place_count) is some(stray) {
+    fails :no_such_place(number) and number == stray
+  }
+
+  claim if succeeds {
+    result.size == place_count
+      and every place in 0..place_count { result[place] == is_watched(watch_list, place) }
+  }
+
   numbers = watch_list else return List.filled(place_count, true)
   var watched = List.filled(place_count, false)
-  for number in numbers {
+  for at, number in numbers {
+    invariant every place in 0..place_count { watched[place] == numbers[..at].has(place) }
+
     if not (0 <= number < place_count) { fail :no_such_place(number) }
     watched[number] = true
   }
