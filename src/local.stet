@@ -7,7 +7,7 @@ import ./neighbors { Neighbors, Row, fewer_neighbors_than_places }
 import ./overall { Reshuffles }
 import ./problem { Problem }
 import ./values { check, standardize }
-import ./watch_list { first_stray, is_watched, mark }
+import ./watch_list { is_watched, mark }
 
 // This doesn't depend on the number of cores, so that the results don't either.
 const batch_count = 64
@@ -56,29 +56,33 @@ pub fn label_places(
   options: LocalOptions,
   watch_list: [Int]?,
 ) -> Local fails Problem {
-  spec are_good = values.size == neighbors.place_count() and values.all(value => value.is_finite())
-
-  claim succeeds == (are_good and first_stray(watch_list, values.size) is none)
-  claim if are_good and first_stray(watch_list, values.size) is some(stray) {
-    fails :no_such_place(number) and number == stray
-  }
-
-  claim if succeeds { result.covers(neighbors) and result.is_earned(options) }
-  claim if succeeds {
-    result.is_about(neighbors, values) and result.follows_counts(options)
-  }
-
-  claim if succeeds { result.is_settled(options) }
-  claim if succeeds { result.tests_just(watch_list, neighbors) }
-
-  claim never panics except [too_many_reshuffles]
-
   // So the claims on `reshuffle_place` cover every reshuffle.
   claim never uses Evidence.record except [reshuffle_place]
   claim never uses Deck.deal except [reshuffled_mean]
 
   check(values, neighbors.place_count())
-  watched = mark(watch_list, values.size)
+  label_watched(neighbors, values, mark(watch_list, values.size), edit rng, options)
+}
+
+// This never sees the list itself, so only which places are on it can affect the answer.
+fn label_watched(
+  neighbors: Neighbors,
+  values: [F64],
+  watched: [Bool],
+  edit rng: Rng,
+  options: LocalOptions,
+) -> Local {
+  proved require values.size == neighbors.place_count() and watched.size == values.size
+
+  claim result.covers(neighbors) and result.is_earned(options)
+  claim result.is_about(neighbors, values) and result.follows_counts(options)
+  claim result.is_settled(options)
+  claim every number, place in result.places {
+    (place.evidence is not none) == (watched[number] and not neighbors.is_isolated(number))
+  }
+
+  claim never panics except [too_many_reshuffles]
+
   standard = standardize(values)
 
   // A place with no evidence is neither reshuffled nor counted in the correction.
@@ -366,8 +370,7 @@ spec fn has_had(one: Evidence?, least: Size, enough_matches: Size) -> Bool {
   seen.matches >= enough_matches or seen.is_at_mean() or seen.reshuffles >= least
 }
 
-// A round tests the same places, takes no reshuffles away, and if it's the first, gives each its
-// due.
+// A round takes no evidence or reshuffles away, and the first gives every tested place its due.
 spec fn Round.leads(self, before: Evidence?, after: Evidence?) -> Bool {
   (before is none) == (after is none)
     and (if @cutoff == 0.0 { has_had(after, @limit, @enough_matches) })
