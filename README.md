@@ -5,7 +5,7 @@ Do neighbors look alike? This Stet package measures spatial autocorrelation over
 | Call | What it gives you |
 |-|-|
 | `moran.overall` | Moran's I for the whole map, and its p-value from reshuffles |
-| `moran.local` | One label for each place: a hot spot, a cold spot, a local exception, not significant or isolated |
+| `moran.local` | One label for each place: a hot spot, a cold spot, a local exception, not significant, isolated or not tested |
 | `moran.fit` | A regression in which neighbors influence one another, with direct and spillover effects |
 | `moran.test_residuals` | Whether neighbors still look alike once the predictors are allowed for |
 | `moran.compare` | That test, four regression models, and which of them to choose |
@@ -75,6 +75,7 @@ Bad input, such as a NaN, a negative weight or a repeated link, fails with a `mo
 | `:low_among_high` | below | significantly above |
 | `:not_significant` | any | could be chance |
 | `:isolated` | any | it has no neighbors |
+| `:not_tested` | any | any, but the place is off your watch list |
 
 A place's `evidence` has its local Moran's I and its two-sided p-value, from reshuffles of every value but its own. It's declared if that's no more than `local.cutoff`, which is the level after correcting for the number of places tested. A place whose label is in doubt gets as many reshuffles as it takes, so a lone spot on a large map isn't missed for want of them. A declared place's p-value is often just an upper bound. Raise `reshuffles` for a tighter one.
 
@@ -84,6 +85,45 @@ A place's `evidence` has its local Moran's I and its two-sided p-value, from res
 | `correction` | `:false_discovery_rate` | Limits the expected share of flukes among the declared places, which assumes that the tests are independent or positively related. `:bonferroni` limits the chance of any fluke, with no such assumption |
 | `enough_matches` | 50 | A place is done once this many reshuffles have matched its real neighbors. 50 gives a p-value to about 14% |
 | `reshuffles` | 10,000 | The fewest that a place gets otherwise |
+
+### A watch list
+
+If you only care about a few places, such as the districts around a factory, pass their numbers as `watch_list`, the fifth argument. Only they are tested and corrected for, so a real spot among them is easier to find.
+
+**Pick the list before you look at the values, or flukes will be declared.** The correction can't count the places that you looked at and left out. Most maps of pure noise have a place that would be declared if it were listed alone.
+
+```stet
+import geo/moran { Neighbors }
+import random
+
+fn main() {
+  // These are the plots beside the compost heap, picked before the harvest.
+  beside_heap = [0, 1, 5, 6]
+
+  harvest = [
+    9.1, 9.6, 8.2, 5.3, 4.9,
+    9.4, 9.9, 8.8, 4.6, 5.2,
+    8.0, 8.7, 7.5, 5.0, 3.6,
+    5.5, 4.8, 5.4, 3.1, 3.9,
+    4.2, 5.1, 3.4, 3.8, 2.9,
+  ]
+
+  field = Neighbors.mutual(25, moran.grid_links(5, 5))
+  var rng = random.new(1)
+  local = moran.local(field, harvest, edit rng, watch_list: beside_heap)
+  Console.print("hot spots: {local.labeled(:hot_spot)}, cutoff: {local.cutoff}")
+  Console.print("not tested: {local.labeled(:not_tested).size}")
+}
+```
+```text
+hot spots: [0, 1, 5, 6], cutoff: 0.05
+not tested: 21
+```
+
+- Pass the whole map, since it still gives the mean, the spread, the neighbors' values and the values that are reshuffled.
+- A place off the list is `:not_tested`, and gets no evidence and no reshuffles. But a place without neighbors is always `:isolated`, on the list or off it, and isn't counted in the correction.
+- Order and repeats don't matter. An empty list tests nothing, and its cutoff is the level.
+- The first number that isn't a place on the map is refused, as `:no_such_place(number)`.
 
 ## Regression
 
@@ -176,10 +216,12 @@ These times are from [bench/main.stet](bench/main.stet) on four cores, for grids
 | 10,000 | 0.3 s | 0.3 s | 0.5 s | 60 MB |
 | 100,000 | 3 s | 5 s | 19 s | 0.7 GB |
 
-`local` can cost much more. A place that's declared alone, or with `:bonferroni`, needs 2 × `enough_matches` × places ÷ `level` reshuffles, and each deals a value to all of its neighbors. Each of these took about a minute, and the time falls in step with `enough_matches`:
+`local` can cost much more. A place that's declared alone, or with `:bonferroni`, needs 2 × `enough_matches` × places tested ÷ `level` reshuffles, and each deals a value to all of its neighbors. Each of these took about a minute, and the time falls in step with `enough_matches`:
 - `:bonferroni` on 10,000 places.
 - One significant hub with 1,000 neighbors, among 10,000 places, with the default options.
 - A `level` of 0.00001 on 400 places.
+
+A short watch list avoids most of that. With `:bonferroni`, three places took 1 ms on a map of 10,000 and 30 ms on a map of a million, in [bench/watch_list.stet](bench/watch_list.stet). The cores split the map by place number, so a run of listed places may all fall to one core.
 
 On these grids the error model takes one to two times as long as the lag model, and `compare` about two and a half to five times. The error model also has a cost that grows with the cube of the number of predictors, and is about a second for 150. The ordinary model and `test_residuals` take time in step with the links on any map, and under a second for a million links and two predictors. [bench/compare.stet](bench/compare.stet) times those two and `compare`.
 
@@ -196,17 +238,24 @@ The proofs are about calls that return, and assume the claims of Stet's own libr
 - Only tested: each neighbor's weight, when `:overflow` happens, which link a refusal names, and `grid_links`.
 
 **Labels**
-- Proved: `local` accepts any finite values, one for each place, and refuses all others. It can't panic, short of 2^55 reshuffles of one place. Every place gets exactly one label.
+- Proved: `local` accepts any finite values, one for each place, with no watch list or any list of places on the map, and refuses all others. It can't panic, short of 2^55 reshuffles of one place. Every place gets exactly one label.
 - Proved: a place is labeled and listed as isolated exactly when it has no neighbors. `isolated` and `labeled` list each of their places once, in order.
 - Proved: a place's evidence has its own standardized value and the weighted mean of its own neighbors'. Its label agrees with those, so a hot spot's are both positive, and a cold spot's are both negative.
 - Proved: a place that's called high has a higher value than any that's called low, if each value is 0 or between 1e-300 and 1e300 in size. Beyond that range it's only tested.
 - Only tested: the arithmetic of standardizing and of the weighted mean, which the claims share with the code. It's compared with the textbook's formulas, and each label with the side of the mean that exact sums give.
 
+**Watch lists**
+- Proved: a place has evidence exactly when it has neighbors and is on the list, or there's no list. The other places with neighbors, and only those, are `:not_tested`. A place off the list is never declared.
+- Proved: a tested place's standardized value, neighbors' mean and score come from the whole map, by the same arithmetic with any list or none.
+- Proved: for the same seed, lists of the same places give exactly the same answer, and a list of every place gives the one that no list gives.
+- Proved: an empty list's cutoff is the level. If the values are good, a bad list's refusal gives its first number that isn't a place.
+- Only tested: that a short list is quick, and how often one picked beforehand has a fluke.
+
 **Local reshuffles and the correction**
 - Proved: every reshuffle holds the place that it's counted for. It never deals that place's value to a neighbor, or any place's value twice. Each one is counted once, and is a match exactly when it takes the neighbors' mean as far out as the real one, or ties with it.
 - Proved: a p-value is twice Besag and Clifford's for the `reshuffles` and `matches` beside it, up to 1, and is never 0.
 - Proved: a place is declared only if its p-value meets the cutoff. The cutoff is Bonferroni's or Benjamini and Hochberg's for all the places tested, and is never above the level.
-- Proved: no place is passed over for want of reshuffles. It has `enough_matches`, or it or its neighbors are at the map's mean, or it met the cutoff after at least `reshuffles`.
+- Proved: no tested place is passed over for want of reshuffles. It has `enough_matches`, or it or its neighbors are at the map's mean, or it met the cutoff after at least `reshuffles`.
 - Only tested: adding up the values that were dealt, the size of a tie, that every reshuffle is equally likely, and that no round or place repeats another's. P-values are compared with exact ones on maps of 6 and 130 places, and hundreds of maps of pure noise check how often a fluke is declared.
 
 **`overall` and `fit`**
