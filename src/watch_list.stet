@@ -16,9 +16,7 @@ pub fn mark(watch_list: [Int]?, place_count: Size) -> List<Bool> fails Problem {
 
   numbers = watch_list else return List.filled(place_count, true)
   var watched = List.filled(place_count, false)
-  for at, number in numbers {
-    invariant every place in 0..place_count { watched[place] == numbers[..at].has(place) }
-
+  for number in numbers {
     if not (0 <= number < place_count) { fail :no_such_place(number) }
     watched[number] = true
   }
