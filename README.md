@@ -241,21 +241,21 @@ The proofs are about calls that return, and assume the claims of Stet's own libr
 - Proved: `local` accepts any finite values, one for each place, with no watch list or any list of places on the map, and refuses all others. It can't panic, short of 2^55 reshuffles of one place. Every place gets exactly one label.
 - Proved: a place is labeled and listed as isolated exactly when it has no neighbors. `isolated` and `labeled` list each of their places once, in order.
 - Proved: a place's evidence has its own standardized value and the weighted mean of its own neighbors'. Its label agrees with those, so a hot spot's are both positive, and a cold spot's are both negative.
-- Proved: a place that's called high has a higher value than any that's called low, if each value is 0 or between 1e-300 and 1e300 in size. Beyond that range it's only tested.
+- Proved: a `:hot_spot` or `:high_among_low` has a higher value than any `:cold_spot` or `:low_among_high`, if every value on the map is 0 or between 1e-300 and 1e300 in size. Beyond that range it's only tested.
 - Only tested: the arithmetic of standardizing and of the weighted mean, which the claims share with the code. It's compared with the textbook's formulas, and each label with the side of the mean that exact sums give.
 
 **Watch lists**
-- Proved: a place has evidence exactly when it has neighbors and is on the list, or there's no list. The other places with neighbors, and only those, are `:not_tested`. A place off the list is never declared.
+- Proved: a place has evidence exactly when it has neighbors and is on the list. It's `:not_tested` exactly when it has neighbors and is off the list. A place off the list is never declared. With no list, every place counts as on it.
 - Proved: a tested place's standardized value, neighbors' mean and score come from the whole map, by the same arithmetic with any list or none.
 - Proved: for the same seed, lists of the same places give exactly the same answer, and a list of every place gives the one that no list gives.
 - Proved: an empty list's cutoff is the level. If the values are good, a bad list's refusal gives its first number that isn't a place.
 - Only tested: that a short list is quick, and how often one picked beforehand has a fluke.
 
 **Local reshuffles and the correction**
-- Proved: every reshuffle holds the place that it's counted for. It never deals that place's value to a neighbor, or any place's value twice. Each one is counted once, and is a match exactly when it takes the neighbors' mean as far out as the real one, or ties with it.
-- Proved: a p-value is twice Besag and Clifford's for the `reshuffles` and `matches` beside it, up to 1, and is never 0.
+- Proved: a place's own value stays fixed in its reshuffles. None of them deals that value to a neighbor, or deals any place's value twice. Each reshuffle is counted once, and is a match exactly when it takes the neighbors' mean as far out as the real one, or ties with it.
+- Proved: a place's p-value is 2 × `enough_matches` ÷ (`enough_matches` + its reshuffles that didn't match), up to 1, and is never 0. That's twice Besag and Clifford's.
 - Proved: a place is declared only if its p-value meets the cutoff. The cutoff is Bonferroni's or Benjamini and Hochberg's for all the places tested, and is never above the level.
-- Proved: no tested place is passed over for want of reshuffles. It has `enough_matches`, or it or its neighbors are at the map's mean, or it met the cutoff after at least `reshuffles`.
+- Proved: no tested place is passed over for want of reshuffles. Each one either reaches `enough_matches`, or meets the cutoff after at least `reshuffles`. The exception is a place whose value or neighbors' mean is at the map's mean, which has a p-value of 1.
 - Only tested: adding up the values that were dealt, the size of a tie, that every reshuffle is equally likely, and that no round or place repeats another's. P-values are compared with exact ones on maps of 6 and 130 places, and hundreds of maps of pure noise check how often a fluke is declared.
 
 **`overall` and `fit`**
@@ -271,4 +271,4 @@ The proofs are about calls that return, and assume the claims of Stet's own libr
 - Proved: the chosen model is the first whose `bic` no other's beats by more than 0.000001. A refused model is never chosen, and none is if any is refused as exact or as runaway.
 - Only tested: the counts, the BICs, `chosen_fit`, and that no model is less likely than one that it contains. The residuals' score and its moments are compared with Cliff and Ord's formulas on full matrices, and with 1,000 maps of pure noise.
 
-That the same seed gives the same answers, on one core or several, is only tested. No result has been compared with another package's. The ranges of the options are checked at run time, and so are the indexes in `overall`, `fit`, `test_residuals` and `compare`.
+It's only tested that a seed gives the same answers on one core as on several. No result has been compared with another package's. The ranges of the options are checked at run time, and so are the indexes in `overall`, `fit`, `test_residuals` and `compare`.
