@@ -69,6 +69,12 @@ pub fn sample_of(size: Size, links: [Link], weighting: Weighting) -> Sample {
   Sample { neighbors: Neighbors.directed(size, links, weighting), weights }
 }
 
+pub fn floats(numbers: [Int]) -> List<F64> { numbers.map(number => F64(number)) }
+
+pub fn show(numbers: [F64], digits: Size = 4) -> Text {
+  numbers.map(number => number.to_fixed(digits)).join(" ")
+}
+
 pub fn noise(size: Size, edit rng: Rng) -> List<F64> { List.filled_by(size, _ => rng.normal()) }
 
 pub fn sum_over(size: Size, term: fn(Int) -> F64) -> F64 {

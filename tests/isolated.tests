@@ -1,0 +1,62 @@
+// Isolated places have an intercept of their own, and no predictor may stand in for it.
+import moran { Link, Model, Neighbors, Weighting }
+import ./maps { floats, show }
+
+const celsius = floats([10, 11, 13, 14, 15, 14, 12, 11, 13, 15, 16, 16, 13])
+const width = floats([1, 1, 1, 1, 2, 2, 2, 2, 3, 3, 3, 3, 2])
+
+// Three streets of four houses, and house 12, which stands alone.
+fn streets(weighting: Weighting = :average) -> Neighbors {
+  links = [0, 1, 2, 4, 5, 6, 8, 9, 10].map(from => Link { from, to: from + 1 })
+  Neighbors.mutual(13, links, weighting)
+}
+
+fn plus(numbers: [F64], amount: F64) -> List<F64> { numbers.map(number => number + amount) }
+
+test "a lone house doesn't let Durbin tell a street's width from the neighbors'" {
+  (values, widths) = (plus(celsius, each(0.0, 273.15)), plus(width, each(0.0, 10.0)))
+  expect moran.fit(streets(), values, [widths], :durbin) fails :redundant_predictor(0)
+
+  effects = moran.fit(streets(), values, [widths], :lag).effects[0]
+  expect show([effects.direct.value, effects.spillover.value]) == "0.6532 0.5773"
+
+  found = moran.compare(streets(), values, [widths])
+  expect found.candidates[3].outcome is :refused(:redundant_predictor(0)) and found.chosen == :error
+}
+
+test "a predictor that only marks the lone house is refused" {
+  (neighbors, values) = (streets(each(Weighting.all)), plus(celsius, each(0.0, 273.15)))
+  mark = List.filled(12, 0.0) + [1.0]
+  for model in Model.all {
+    expect moran.fit(neighbors, values, [mark], model) fails :redundant_predictor(0)
+  }
+
+  expect moran.test_residuals(neighbors, values, [mark]) fails :redundant_predictor(0)
+  expect moran.compare(neighbors, values, [mark]) fails :redundant_predictor(0)
+}
+
+test "so is one that differs from an earlier one only at the lone house" {
+  (other, model) = (width[..12] + [7.0], each(Model.all))
+  expect moran.fit(streets(), celsius, [width, other], model) fails :redundant_predictor(1)
+
+  fit = moran.fit(streets(), celsius, [width], :ordinary)
+  expect fit.isolated_offset is some(offset)
+    and show([fit.effects[0].coefficient.value, offset.value]) == "1.5000 -0.3333"
+}
+
+test "a predictor that varies along the streets has a Durbin fit" {
+  predictor = plus(floats([5, 4, 4, 1, 0, 2, 2, 5, 3, 3, 0, 1, 2]), each(0.0, 10.0))
+  fit = moran.fit(streets(), plus(celsius, each(0.0, 273.15)), [predictor], :durbin)
+  expect show([fit.influence.value, fit.effects[0].direct.value, fit.effects[0].spillover.value])
+    == "0.3796 -0.7507 -0.8118"
+}
+
+test "a river's source doesn't let Durbin tell a trend from the neighbors'" {
+  river = Neighbors.directed(10, List.filled_by(9, to => Link { from: to + 1, to }))
+  values = plus(floats([10, 12, 13, 13, 12, 13, 15, 17, 18, 18]), each(0.0, 273.15))
+  trend = List.filled_by(10, place => F64(place))
+  expect moran.fit(river, values, [trend], :durbin) fails :redundant_predictor(0)
+  expect show([moran.fit(river, values, [trend], :lag).effects[0].spillover.value]) == "0.3180"
+  expect moran.fit(river, values, [trend], :error).carryover is some(carryover)
+    and show([carryover.value]) == "0.5712"
+}
