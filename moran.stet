@@ -105,6 +105,11 @@ pub fn fit(relation: Neighbors, values: [F64], predictors: [List<F64>], model: M
   }
 
   claim if succeeds { result.is_whole(predictors.size, model) }
+  claim if succeeds {
+    (result.isolated_offset is not none)
+      == any place in 0..relation.place_count() { relation.is_isolated(place) }
+  }
+
   claim if succeeds and model is :ordinary | :error { result.has_no_spillover() }
 
   regression.fit(relation, values, predictors, model)

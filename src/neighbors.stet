@@ -93,6 +93,8 @@ pub fn Neighbors.is_isolated(self, place: Size) -> Bool {
   @rows[place].members.is_empty()
 }
 
+internal fn Neighbors.has_isolated(self) -> Bool { @rows.any(row => row.members.is_empty()) }
+
 // The most that one place's weights add up to.
 internal fn Neighbors.weight_unit(self) -> F64 fails Problem {
   var heaviest = 0.0

@@ -84,6 +84,7 @@ pub fn fit(neighbors: Neighbors, values: [F64], predictors: [List<F64>], model: 
   }
 
   claim if succeeds { result.is_whole(predictors.size, model) }
+  claim if succeeds { (result.isolated_offset is not none) == neighbors.has_isolated() }
   claim if succeeds and model is :ordinary | :error { result.has_no_spillover() }
 
   check_data(neighbors, values, predictors, model)
@@ -136,7 +137,7 @@ fn check_data(neighbors: Neighbors, values: [F64], predictors: [List<F64>], mode
   }
 
   // Each parameter takes a place.
-  needed = model.parameter_count(predictors.size, neighbors.rows.any(row => row.members.is_empty()))
+  needed = model.parameter_count(predictors.size, neighbors.has_isolated())
   if place_count < needed { fail :too_few_places(needed) }
   if are_all_equal(values) { fail :no_variation }
 }
@@ -176,6 +177,8 @@ fn Design.new(
     result.predictors.size == predictors.size
       and result.predictors.all(columns => (columns.neighbors is none) == (model is not :durbin))
   }
+
+  claim if succeeds { (result.isolated is not none) == neighbors.has_isolated() }
 
   var basis = Basis(), found = List<Columns>()
   if not basis.add(List.filled(neighbors.place_count(), 1.0)) { panic("there are no places") }

@@ -1,5 +1,6 @@
 // Isolated places have an intercept of their own, and no predictor may stand in for it.
-import moran { Link, Model, Neighbors, Weighting }
+import moran { Estimate, Fit, Link, Model, Neighbors, Weighting }
+import random { Rng }
 import ./maps { floats, show }
 
 const celsius = floats([10, 11, 13, 14, 15, 14, 12, 11, 13, 15, 16, 16, 13])
@@ -59,4 +60,69 @@ test "a river's source doesn't let Durbin tell a trend from the neighbors'" {
   expect show([moran.fit(river, values, [trend], :lag).effects[0].spillover.value]) == "0.3180"
   expect moran.fit(river, values, [trend], :error).carryover is some(carryover)
     and show([carryover.value]) == "0.5712"
+}
+
+// Groups of four whose links stay in the group, and then a few places with no neighbors. On a
+// one-way map, those may be followed.
+fn groups_and_loners(group_count: Size, loner_count: Size, edit rng: Rng) -> Neighbors {
+  size = 4 * group_count + loner_count
+  links = maps.classes(group_count, 4)
+    .filter(link => (link.from + 1) % 4 == link.to % 4 or rng.chance(0.3))
+    .map(link => Link { ..link, weight: 0.1 + rng.float() })
+  if rng.chance(0.5) {
+    return Neighbors.mutual(size, links.map(link => Link { ..link, weight: 1.0 }))
+  }
+
+  followed = List.filled_by(loner_count, at => Link { from: at, to: size - 1 - at })
+  Neighbors.directed(size, links + followed.filter(_ => rng.chance(0.3)))
+}
+
+// Which places share one number in a predictor.
+type Sharing = nobody | each_group | all_groups
+
+fn predictor_of(neighbors: Neighbors, sharing: Sharing, edit rng: Rng) -> List<F64> {
+  levels = maps.noise(neighbors.place_count(), edit rng)
+  do_loners_share = rng.chance(0.5)
+  List.filled_by(levels.size, place => {
+    if neighbors.is_isolated(place) {
+      levels[if do_loners_share { levels.size - 1 } else { place }]
+    } else {
+      match sharing {
+        :nobody => levels[place]
+        :each_group => levels[place / 4]
+        :all_groups => levels[0]
+      }
+    }
+  })
+}
+
+test "with averaged weights, it doesn't matter where the values or a predictor have their zero" (
+  seed: u32,
+  model: Model,
+) {
+  var rng = random.new(seed)
+  neighbors = groups_and_loners(rng.between(4, 6), rng.below(4), edit rng)
+  values = maps.noise(neighbors.place_count(), edit rng)
+  predictors = List.filled_by(rng.between(1, 2), _ => {
+    predictor_of(neighbors, Sharing.all[rng.below(3)], edit rng)
+  })
+
+  moved_values = plus(values, 300.0 * rng.normal())
+  moved_predictors = predictors.map(predictor => plus(predictor, 300.0 * rng.normal()))
+  fit = moran.fit(neighbors, values, predictors, model) catch problem {
+    expect moran.fit(neighbors, moved_values, moved_predictors, model) fails same
+      and same == problem
+    return
+  }
+
+  moved = findings(moran.fit(neighbors, moved_values, moved_predictors, model))
+  for at, estimate in findings(fit) {
+    expect moved[at].value.is_near(estimate.value, 1e-5 * estimate.standard_error)
+    expect moved[at].standard_error.is_near(estimate.standard_error, 1e-5 * estimate.standard_error)
+  }
+}
+
+fn findings(fit: Fit) -> List<Estimate> {
+  [fit.carryover else fit.influence]
+    + fit.effects.flat_map(effects => [effects.direct, effects.spillover, effects.total])
 }
