@@ -1,11 +1,11 @@
 # Notes
 
 ## Open questions
-- Should a place that has no neighbors, and is off the watch list, be "isolated" or "not tested"? The watch list's ticket calls every place off the list "not tested", even for an empty list, but SPEC.md and rule 2 call every place without neighbors isolated. Rule 2 is kept, so it's labeled and listed as isolated. It has no evidence and isn't counted in the correction either way.
+- Which predictor should Durbin name, if an early one is redundant only by the values at the neighbors, and a later one is redundant in every model? The ticket's rule suggests the early one, but its case 3 names the later one: width alone is refused as predictor 0, and width with a second predictor as predictor 1. The case is followed on maps with isolated places. On other maps the early one is named, since their answers weren't to change. The fit is refused either way.
 
 ## Rules that must always hold
 1. Every place gets exactly one label.
-2. A place is labeled and listed as isolated exactly when it has no neighbors.
+2. A place is labeled and listed as isolated exactly when it has no neighbors, on a watch list or off it.
 3. A local reshuffle holds the place's own value fixed, and never deals it to a neighbor.
 4. A hot spot is declared only after correcting for the number of places tested.
 5. A hot spot is never a low place or among low neighbors, and a cold spot is never the reverse.
@@ -19,11 +19,12 @@
 13. A place off the watch list is never declared a hot spot, a cold spot or an exception.
 14. A tested place has the same standardized value, neighbors' mean and local score as it has with no watch list.
 15. With the same seed, a watch list of every place gives exactly the answer that no list gives.
+16. With averaged weights, adding a constant to the values or a predictor changes no effect, standard error of an effect, influence or carryover, beyond rounding.
 
 ## Other rules
 - A link of weight 0 is no link. A link from a place to itself is refused.
 - A repeated link is refused, but `mutual` takes a pair from both ends if the two weights are exactly equal.
-- An isolated place's value counts in the mean, the spread, the reshuffles and the regression, but not in the correction. In the regression, isolated places share an intercept of their own.
+- An isolated place's value counts in the mean, the spread, the reshuffles and the regression, but not in the correction. In the regression, isolated places always share an intercept of their own.
 - The correction is Benjamini and Hochberg's, or Bonferroni's on request. It can't be turned off, and it applies to cold spots and exceptions too.
 - With a watch list, the places tested are those on it that have neighbors, and the correction counts only them. The whole map still gives the mean, the spread, the neighbors' values and the values that are reshuffled.
 - A place with neighbors that's off the watch list is labeled as not tested, and gets no evidence and no reshuffles.
@@ -50,7 +51,8 @@
 - The carryover's search takes the point where rounding swamps the noise for the edge of the range.
 - A carryover at a peak with no curvature has no finite standard error, so it may be refused as an overflow.
 - Where long one-way chains would multiply a change by more than a float can hold, the search may take that for the edge of the range.
-- `fit` refuses an exact fit, too few places, and a predictor that's constant or a mix of earlier ones. The ordinary model needs one place fewer than the lag and error models.
+- `fit` refuses an exact fit, and too few places. The ordinary model needs one place fewer than the lag and error models.
+- With either weighting, every model refuses the first predictor that's a mix of the intercept, the isolated places' intercept and earlier predictors. In Durbin, the predictors' values at the neighbors count too. README.md has to say to leave out a predictor that only marks the isolated places, and why.
 - Only the lag and Durbin models refuse predictors that already give the neighbors' values.
 - A fit or a mix counts as exact if it's off by no more than 1e-11 of the column's size, plus 1e-14 of the size of all the terms that make it up.
 - Standard errors come from the observed information, and the effects' from the delta method.

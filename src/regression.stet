@@ -65,8 +65,7 @@ pub data Fit {
   // error model has this.
   carryover: Estimate?,
   intercept: Estimate,
-  // What isolated places add to the intercept. It's none if there aren't any, or if the predictors
-  // already tell them apart.
+  // What isolated places add to the intercept. It's none if there aren't any.
   isolated_offset: Estimate?,
   // One for each predictor, in order.
   effects: List<Effects>,
@@ -84,12 +83,21 @@ pub fn fit(neighbors: Neighbors, values: [F64], predictors: [List<F64>], model: 
   }
 
   claim if succeeds { result.is_whole(predictors.size, model) }
-  claim if succeeds { (result.isolated_offset is not none) == neighbors.has_isolated() }
+  claim if succeeds {
+    (result.isolated_offset is not none) == neighbors.has_isolated()
+  }
+
   claim if succeeds and model is :ordinary | :error { result.has_no_spillover() }
 
   check_data(neighbors, values, predictors, model)
   weight_unit = neighbors.weight_unit()
   outcome = scale(values)
+
+  // With isolated places, Durbin names the predictor that the other models do, if there is one.
+  if model is :durbin and neighbors.has_isolated() {
+    _ = Design(neighbors, weight_unit, predictors, :ordinary)
+  }
+
   design = Design(neighbors, weight_unit, predictors, model)
   solved = match model {
     :ordinary => solve_ordinary(design.basis, outcome.items)
@@ -183,6 +191,16 @@ fn Design.new(
   var basis = Basis(), found = List<Columns>()
   if not basis.add(List.filled(neighbors.place_count(), 1.0)) { panic("there are no places") }
 
+  // To W, an isolated place looks like one whose neighbors are all 0. Without an intercept of its
+  // own, a single island with an ordinary value would drag the influence toward 0. It goes before
+  // the predictors, since one that stood in for it would have effects that depend on where zero is.
+  var isolated: Size? = none
+  if neighbors.has_isolated() {
+    isolated = basis.size()
+    marks = neighbors.rows.map(row => if row.members.is_empty() { 1.0 } else { 0.0 })
+    if not basis.add(marks) { panic("no place has a neighbor") }
+  }
+
   for index, predictor in predictors {
     scaled = scale(predictor)
     var columns = Columns { own: basis.size(), neighbors: none, exponent: scaled.exponent }
@@ -197,11 +215,7 @@ fn Design.new(
     found.push(columns)
   }
 
-  // To W, an isolated place looks like one whose neighbors are all 0. Without an intercept of its
-  // own, a single island with an ordinary value would drag the influence toward 0.
-  column = basis.size()
-  is_needed = basis.add(neighbors.rows.map(row => if row.members.is_empty() { 1.0 } else { 0.0 }))
-  Design { basis, predictors: found, isolated: if is_needed { column } else { none } }
+  Design { basis, predictors: found, isolated }
 }
 
 type Solved {

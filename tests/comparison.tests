@@ -94,9 +94,12 @@ test "an overflow in the ordinary model stops the test and the comparison" {
   expect moran.compare(maps.grid(3), values, [predictor]) fails :overflow
 }
 
-test "an offset for isolated places isn't counted if a predictor already marks them" {
+test "the isolated places' intercept is counted once, and no predictor can take its place" {
   var rng = random.new(1)
   neighbors = Neighbors.mutual(17, moran.grid_links(4, 4))
-  found = moran.compare(neighbors, maps.noise(17, edit rng), [List.filled(16, 0.0) + [1.0]])
+  (values, mark) = (maps.noise(17, edit rng), List.filled(16, 0.0) + [1.0])
+  expect moran.compare(neighbors, values, [mark]) fails :redundant_predictor(0)
+
+  found = moran.compare(neighbors, values, [])
   expect found.candidates[0].outcome is :fitted(rating) and rating.parameter_count == 3
 }

@@ -311,8 +311,8 @@ test "an island doesn't change the influence, wherever the values have their zer
   expect fit.influence.value.is_near(mainland.influence.value, 0.01)
   expect fit.isolated_offset is not none
 
-  marked = moran.fit(neighbors, kelvins, [predictor + [0.0], List.filled(36, 0.0) + [1.0]])
-  expect marked.influence == fit.influence and marked.isolated_offset is none
+  mark = List.filled(36, 0.0) + [1.0]
+  expect moran.fit(neighbors, kelvins, [predictor + [0.0], mark]) fails :redundant_predictor(1)
 }
 
 test "a model needs no predictors" {

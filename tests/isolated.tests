@@ -5,11 +5,11 @@ import ./maps { floats, show }
 
 const celsius = floats([10, 11, 13, 14, 15, 14, 12, 11, 13, 15, 16, 16, 13])
 const width = floats([1, 1, 1, 1, 2, 2, 2, 2, 3, 3, 3, 3, 2])
+const street_links = [0, 1, 2, 4, 5, 6, 8, 9, 10].map(from => Link { from, to: from + 1 })
 
 // Three streets of four houses, and house 12, which stands alone.
 fn streets(weighting: Weighting = :average) -> Neighbors {
-  links = [0, 1, 2, 4, 5, 6, 8, 9, 10].map(from => Link { from, to: from + 1 })
-  Neighbors.mutual(13, links, weighting)
+  Neighbors.mutual(13, street_links, weighting)
 }
 
 fn plus(numbers: [F64], amount: F64) -> List<F64> { numbers.map(number => number + amount) }
@@ -43,6 +43,13 @@ test "so is one that differs from an earlier one only at the lone house" {
   fit = moran.fit(streets(), celsius, [width], :ordinary)
   expect fit.isolated_offset is some(offset)
     and show([fit.effects[0].coefficient.value, offset.value]) == "1.5000 -0.3333"
+}
+
+test "without the lone house, Durbin names the first predictor that it can't use" {
+  (neighbors, widths) = (Neighbors.mutual(12, street_links), copy width[..12])
+  expect moran.fit(neighbors, celsius[..12], [widths, widths], :durbin) fails :redundant_predictor(
+    0
+  )
 }
 
 test "a predictor that varies along the streets has a Durbin fit" {

@@ -59,14 +59,13 @@ test "any column is redundant if two predictors differ by it, and isn't if they 
       :predictor | :predictor_lag => problem == :redundant_predictor(2)
       :values => problem == :no_noise
       :values_lag => problem == :redundant_neighbors
-      :islands => false
+      :islands => problem == :redundant_predictor(1)
     }
 
     return
   }
 
-  expect role is :islands or not is_exact
-  expect (fit.isolated_offset is none) == is_exact
+  expect not is_exact and fit.isolated_offset is not none
 }
 
 test "a lag is redundant if its terms cancel out, and isn't if they clearly don't" (seed: u32) {
