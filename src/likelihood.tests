@@ -1,6 +1,6 @@
 import math
 import random
-import ./neighbors { Link, Neighbors }
+import ./neighbors { Link, Neighbors, Weighting }
 
 fn one_way_ring(size: Size) -> Feedback {
   Feedback(Neighbors.directed(size, List.filled_by(size, from => Link {
@@ -103,4 +103,52 @@ test "where echoes always fade, the search reaches a peak however far off it is"
   least_at = each(-1e6, -3.0, 1.2, 500.0)
   misfit = Misfit { place_count: 2, least: each(1e-6, 1.0), least_at, growth: each(1e-3, 1e3) }
   expect maximize(chain, misfit).influence.is_near(least_at, 1e-5)
+}
+
+// Each influence that a survey tries costs it an elimination or two.
+port Tries {
+  add()
+}
+
+data Counted { misfit: Misfit }
+
+Counted is Noise {
+  fn log_likelihood(self, influence: F64, log_determinant: Jet) -> Jet {
+    Tries.add()
+    @misfit.log_likelihood(influence, log_determinant)
+  }
+
+  fn may_exceed(self, height: F64, probe: Probe, ceiling: Jet, end: F64) -> Bool {
+    @misfit.may_exceed(height, probe, ceiling, end)
+  }
+}
+
+type Order = largest_first | smallest_first | shuffled
+
+test "a survey gets to the edge in a few dozen tries, whatever the weights and their order" (
+  seed: u32,
+  weighting: Weighting,
+  order: Order,
+) {
+  var rng = random.new(seed), links = List<Link>()
+  (count, unevenness, density) = (rng.between(5, 20), 5.0 * rng.float(), 1.0 - rng.float().powi(2))
+  var sizes = List.filled_by(count, _ => (unevenness * rng.normal()).exp())
+  if order is not :shuffled { sizes.sort() }
+  if order is :largest_first { sizes.reverse() }
+  for from in 0..count {
+    for to in 0..count {
+      if to == (from + 1) % count or (from != to and rng.chance(density)) {
+        links.push(Link { from, to, weight: sizes[from] * sizes[to] * rng.normal().exp() })
+      }
+    }
+  }
+
+  // The noise is least somewhere beyond the edge, so the likelihood often rises all the way to it.
+  feedback = Feedback(Neighbors.directed(count, links, weighting))
+  beyond = -reach_toward(feedback, -1.0, F64.infinity())
+  misfit = Misfit { place_count: count, least: rng.float(), least_at: beyond, growth: 1.0 }
+  origin = ceiling.probe(feedback, 0.0) else panic("0 is always in range")
+  var survey = Survey(misfit, origin, count)
+  _ = survey.cover(feedback, Counted { misfit }, origin, beyond)
+  expect Tries.add.calls.size <= 100
 }
