@@ -46,6 +46,7 @@
 - With `:as_given` weights, a lag or Durbin fit depends on where the values have their zero, as in the textbook. README.md has to warn of that.
 - A map is two-way if every link of positive weight has a reverse of exactly the same weight as given, before any averaging.
 - On a two-way map, the influence lies strictly between the first values on each side of 0 at which the model has no single solution. On any other map, it may go only as far below 0 as above, and a best fit at that edge is refused.
+- A runaway on a trade network of a few hundred countries is refused in seconds at most, in every model, however the countries are numbered.
 - An influence counts as no more likely than the edge unless its log likelihood is higher by 1e-12 for each place.
 - On a map without loops the range has no end. There a carryover is refused as runaway if the likelihood levels off as it grows, or doesn't depend on it, and as exact if the noise fades to nothing.
 - The carryover's search takes the point where rounding swamps the noise for the edge of the range.

@@ -43,9 +43,11 @@ fn Probe.new(influence: F64, take pivots: List<Jet>, take mirrored: List<Jet>?) 
 }
 
 // A ceiling that holds as far as the other probe.
-pub fn Probe.ceiling_toward(self, other: Probe) -> Jet {
+pub fn Probe.ceiling_toward(self, feedback: Feedback, other: Probe) -> Jet {
   if @mirrored is some(own) and other.mirrored is some(others) {
-    return @ceiling_by_loops(other, own, others)
+    (by_loops, by_eigenvalues) =
+      (@ceiling_by_loops(other, own, others), @ceiling_by_eigenvalues(feedback))
+    return if by_eigenvalues.curvature < by_loops.curvature { by_eigenvalues } else { by_loops }
   }
 
   // The log determinant is under the cubic that has its value and its slope at both probes.
@@ -91,6 +93,26 @@ fn Probe.ceiling_by_loops(self, other: Probe, mirrored: [Jet], other_mirrored: [
   // Field). Without that, a flat peak would take thousands of probes.
   spread = max(0.0, slope_squares.sqrt() - bend_squares.sqrt())
   Jet { value: 1.0, slope, curvature: (curvatures - spread * spread / highest) / count }
+}
+
+// The ceiling by loops is far too high beside the edge if an early pivot's mirror image nearly
+// vanishes there, as it does when the heaviest loops are eliminated first. This one is rougher, but
+// it doesn't depend on that order.
+//
+// A step multiplies the determinant by 1 - step * echo for each eigenvalue, whose echo is
+// eigenvalue / (1 - influence * eigenvalue). So the mean of the echoes' squared sizes limits the
+// curvature. Their sum is the log determinant's curvature, plus twice their real parts' squares.
+fn Probe.ceiling_by_eigenvalues(self, feedback: Feedback) -> Jet {
+  (near, count) = (-@influence, F64(@pivots.size))
+
+  // The real parts add up to minus the slope, so the limits that `ceiling_beyond` has on how far
+  // they go up also limit how far they go down. By size, that's apart from the eigenvalues' own.
+  by_rank = 2.0 * F64(feedback.rank_limit) / (max(1.0, near) + near)
+  by_size = feedback.squared_size.sqrt() + 1.5 * near * feedback.squared_size
+  real_length = min(by_rank, by_size) + @log_determinant.slope
+
+  squares = @log_determinant.curvature + 2.0 * real_length * real_length
+  Jet { value: 1.0, slope: @log_determinant.slope / count, curvature: squares / count }
 }
 
 // A ceiling that holds as far as `end`, or the edge of the range if that comes first.

@@ -45,8 +45,8 @@ fn expect_ceilings(feedback: Feedback, probes: [Probe], end: F64, edit rng: Rng)
         inner.ceiling_beyond(feedback, outer.influence + end / 2_000.0),
         probes[at],
       )
-      expect inner.is_over(inner.ceiling_toward(outer), probes[at])
-      expect outer.is_over(outer.ceiling_toward(inner), probes[at])
+      expect inner.is_over(inner.ceiling_toward(feedback, outer), probes[at])
+      expect outer.is_over(outer.ceiling_toward(feedback, inner), probes[at])
     }
 
     expect probes[first..].all(other => inner.is_over(inner.ceiling_beyond(feedback, end), other))
@@ -92,6 +92,8 @@ test "a ceiling between close probes is close to the determinant" {
   outer = probe(feedback, side * 0.5001) else panic("the echoes fade")
 
   // The gap shrinks with the cube of the span.
-  expect inner.ceiling_toward(outer).ahead(side * 0.0001).is_near(inner.growth_to(outer), 1e-11)
+  expect inner.ceiling_toward(feedback, outer)
+    .ahead(side * 0.0001)
+    .is_near(inner.growth_to(outer), 1e-11)
   expect probe(feedback, side * 1.001) is none
 }

@@ -4,6 +4,7 @@
 // That's factored exactly, as a sparse LU. It needs no pivoting while the echoes fade, which is
 // while the influence is nearer to 0 than one over W's largest eigenvalue. On a two-way map
 // the pivots are those of a symmetric matrix, so they stay positive until the determinant is 0.
+import math
 import ./elimination { Plan }
 import ./jet { Jet }
 import ./neighbors { Neighbors }
@@ -24,7 +25,8 @@ pub type Feedback {
   pub readonly is_two_way: Bool,
   // At most this many of W's eigenvalues aren't 0.
   pub readonly rank_limit: Size,
-  // The sum of W's squared entries, which is at least that of its eigenvalues (Schur).
+  // At least the sum of the squared sizes of W's eigenvalues. W's square is a sum of each place's
+  // column times its row, so the products of their lengths add up to such a limit (Weyl).
   pub readonly squared_size: F64,
   plan: Plan,
   weights: List<List<Weight>>,
@@ -36,12 +38,14 @@ pub type Factors { pivots: List<Jet>, entries: List<List<Entries>> }
 pub fn Feedback.new(neighbors: Neighbors) -> Feedback fails Problem {
   weight_unit = neighbors.weight_unit()
   plan = elimination.plan(neighbors)
-  var weights = List.filled(plan.later.size, List<Weight>()), squared_size = 0.0
+  var weights = List.filled(plan.later.size, List<Weight>())
+  var row_lengths = List.filled(plan.later.size, 0.0), column_lengths = copy row_lengths
   for place, row in neighbors.rows {
     for member in row.members {
       (from, to) = (plan.step_of[place], plan.step_of[member.place])
       weight = member.share * (row.total / weight_unit)
-      squared_size += weight * weight
+      row_lengths[from] = row_lengths[from].hypot(weight)
+      column_lengths[to] = column_lengths[to].hypot(weight)
       if from < to {
         weights[from].push(Weight { later_step: to, upper: weight })
       } else {
@@ -61,7 +65,7 @@ pub fn Feedback.new(neighbors: Neighbors) -> Feedback fails Problem {
     weight_unit,
     is_two_way: neighbors.is_two_way,
     rank_limit,
-    squared_size,
+    squared_size: math.dot(row_lengths, column_lengths),
     plan,
     weights,
     mentions,

@@ -147,8 +147,8 @@ pub fn Survey.cover(
   while stretches.pop_front() is some(Stretch { inner, outer }) {
     (near, far) = (inner.influence, outer?.influence else end)
     is_in_doubt = if outer is some(other) {
-      noise.may_exceed(@best.value + @tie, inner, inner.ceiling_toward(other), far)
-        and noise.may_exceed(@best.value + @tie, other, other.ceiling_toward(inner), near)
+      noise.may_exceed(@best.value + @tie, inner, inner.ceiling_toward(feedback, other), far)
+        and noise.may_exceed(@best.value + @tie, other, other.ceiling_toward(feedback, inner), near)
     } else {
       noise.may_exceed(@best.value - @tie, inner, inner.ceiling_beyond(feedback, far), far)
     }
