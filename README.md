@@ -227,7 +227,7 @@ A short watch list avoids most of that. With `:bonferroni`, three places took 1 
 
 On these grids the error model takes one to two times as long as the lag model, and `compare` about two and a half to five times. The error model also has a cost that grows with the cube of the number of predictors, and is about a second for 150. The ordinary model and `test_residuals` take time in step with the links on any map, and under a second for a million links and two predictors. [bench/compare.stet](bench/compare.stet) times those two and `compare`.
 
-On a network with no geography, each of the other models grows with the cube of the size: 3,000 places with five random links each took about a minute. A few hubs don't slow it much, which [bench/shapes.stet](bench/shapes.stet) checks. On a map that isn't two-way, a best fit at the lower edge, or a very flat one near it, takes several times as long as usual.
+On a network with no geography, each of the other models grows with the cube of the size: 3,000 places with five random links each took about a minute. A few hubs don't slow it much, which [bench/shapes.stet](bench/shapes.stet) checks. On a map that isn't two-way, a best fit at the lower edge takes several times as long as usual, and a very flat one near it has taken up to 25 times as long. Refusing a runaway among 500 countries that all trade with each other takes under 2 s, whichever end they're numbered from, in [bench/trade.stet](bench/trade.stet).
 
 ## What's proved, and what's tested
 

@@ -10,6 +10,9 @@ import parallel
 import ./feedback { Feedback }
 import ./jet { Jet }
 
+// A curve is nearly straight if its slope changes by less than this share on its way to 0.
+const nearly_straight = 0.01
+
 // The pivots at an influence.
 pub type Probe {
   pub readonly influence: F64,
@@ -40,6 +43,18 @@ fn are_finite(pivots: [Jet]) -> Bool { pivots.all(pivot => pivot.curvature.is_fi
 
 fn Probe.new(influence: F64, take pivots: List<Jet>, take mirrored: List<Jet>?) -> Probe {
   Probe { influence, log_determinant: jet.sum(pivots.map(pivot => pivot.ln())), pivots, mirrored }
+}
+
+// Guesses at an influence that's just short of the lower edge. The mirror image's determinant is 0
+// at that edge, so it shows the way once it's close enough to be nearly a straight line.
+pub fn Probe.just_short_of_edge(self) -> F64? {
+  Jet { slope, curvature, .. } = jet.sum((try @mirrored).map(pivot => pivot.ln()))
+  bend = (1.0 + curvature / (slope * slope)).abs()
+  if bend < nearly_straight {
+    min(@influence + (1.0 - bend) / slope, @influence.nextafter(-F64.infinity()))
+  } else {
+    none
+  }
 }
 
 // A ceiling that holds as far as the other probe.

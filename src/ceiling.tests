@@ -97,3 +97,14 @@ test "a ceiling between close probes is close to the determinant" {
     .is_near(inner.growth_to(outer), 1e-11)
   expect probe(feedback, side * 1.001) is none
 }
+
+test "beside a lone heaviest loop, each guess at the edge doubles the digits that are right" {
+  ring =
+    Feedback(Neighbors.directed(5, List.filled_by(5, from => Link { from, to: (from + 1) % 5 })))
+  expect (probe(ring, each(0.0, -0.5, 0.5)) else panic("it's in range")).just_short_of_edge()
+    is none
+
+  gap = each(1e-3, 1e-5, 1e-7)
+  beside = probe(ring, gap - 1.0) else panic("it's in range")
+  expect beside.just_short_of_edge() is some(guess) and 0.0 < guess + 1.0 < 5.0 * gap * gap
+}

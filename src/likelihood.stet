@@ -156,7 +156,11 @@ pub fn Survey.cover(
     if not is_in_doubt { continue }
 
     (low, high) = (min(near, far), max(near, far))
-    influence = step_between(low, high, @best_at, @best)
+    var influence = step_between(low, high, @best_at, @best)
+    if outer is none and inner.just_short_of_edge() is some(guess) and low < guess < high {
+      influence = guess
+    }
+
     if not (low < influence < high) {
       if outer is none {
         @at_edge = max(@at_edge, noise.log_likelihood(near, inner.log_determinant).value)
