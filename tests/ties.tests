@@ -1,6 +1,7 @@
 // Rounding never decides between a fit and the edge of its range.
-import moran { Link, Neighbors }
-import ./maps { floats }
+import moran { Link, Model, Neighbors, Problem, Weighting }
+import random { Rng }
+import ./maps { Matrix, floats }
 
 fn links_of(ends: [(Int, Int)]) -> List<Link> { ends.map(((from, to)) => Link { from, to }) }
 
@@ -17,4 +18,89 @@ test "the rounding of kelvins doesn't pass for a peak far out" {
   zero = each(0.0, 273.15)
   values = floats([2, 0, 1, 0, 2]).map(tenths => tenths * 0.1 + zero)
   expect moran.fit(Neighbors.directed(5, links), values, [], :error) fails :runaway_influence
+}
+
+data Study {
+  links: List<Link>,
+  values: List<F64>,
+  predictors: Matrix = [],
+  weighting: Weighting = :average,
+}
+
+// The influence or the carryover.
+fn Study.strength(self, model: Model) -> F64 fails Problem {
+  fit = moran.fit(Neighbors.directed(@values.size, @links, @weighting), @values, @predictors, model)
+  (fit.carryover else fit.influence).value
+}
+
+// The same study in other units, from other zeros, and with its places in another order. Each zero
+// may be up to `furthest` of the old units away.
+fn Study.restated(self, furthest: F64, edit rng: Rng) -> Study {
+  var order = List.filled_by(@values.size, place => place), numbers = List.filled(order.size, 0)
+  rng.shuffle(edit order)
+  for number, place in order { numbers[place] = number }
+
+  var columns = ([copy @values] + @predictors).map(column => {
+    (unit, zero) = ((10.0 * rng.normal()).exp(), furthest.pow(rng.float()) - 1.0)
+    order.map(place => (column[place] + zero) * unit)
+  })
+
+  Study {
+    links: @links.map(link => Link { ..link, from: numbers[link.from], to: numbers[link.to] }),
+    values: columns.remove(0),
+    predictors: columns,
+    weighting: @weighting,
+  }
+}
+
+// Place 0 follows place 1, and the rest follow either or both. The two intercepts can then give
+// those two any disturbances, so whatever a carryover explains, one far enough out explains as
+// well.
+test "where all links lead to two places, no carryover beats the edge" (seed: u32) {
+  var rng = random.new(seed), links = links_of([(0, 1), (2, 0), (3, 1)])
+  size = rng.between(8, 20)
+  for from in 4..size {
+    share = [0.0, 1.0, 0.5, rng.float()][rng.below(4)]
+    links += [Link { from, to: 0, weight: share }, Link { from, to: 1, weight: 1.0 - share }]
+  }
+
+  predictors = List.filled_by(rng.below(3), _ => maps.noise(size, edit rng))
+  study = Study { links, values: maps.noise(size, edit rng), predictors }
+  expect study.restated(1e6, edit rng).strength(:error) fails :runaway_influence
+}
+
+// Each study's last digits were picked to make its peak exactly as likely as its lower edge.
+test "on a map with loops, a tie with the edge is refused however it's stated" (seed: u32) {
+  (model, study) = each(
+    (
+      Model.lag,
+      Study {
+        links: links_of([(0, 1), (1, 2), (2, 0), (3, 0), (4, 1), (5, 2)]),
+        values: [1.0, 1.0, 0.0, 5.0, 6.0, 1.1035334378578774],
+      },
+    ),
+    (
+      Model.error,
+      Study {
+        links: List.filled_by(5, from => Link {
+          from,
+          to: (from + 1) % 5,
+          weight: floats([1, 4, 3, 3, 2])[from],
+        }),
+        values: [
+          0.7307021910558059, -0.5474040295177893, 0.46250545469821785, -0.3127702782179522,
+          0.8369791758676192,
+        ],
+        weighting: :as_given,
+      },
+    ),
+  )
+
+  var rng = random.new(seed)
+  expect study.restated(1e9, edit rng).strength(model) fails :runaway_influence
+
+  // The least nudge puts the peak ahead.
+  var nudged = study
+  nudged.values[nudged.values.size - 1] += if model is :lag { -1e-8 } else { 1e-8 }
+  expect nudged.restated(10.0, edit rng).strength(model) succeeds
 }
