@@ -11,7 +11,7 @@
 5. A hot spot is never a low place or among low neighbors, and a cold spot is never the reverse.
 6. The direct and spillover effects are what the fitted model says would happen if a predictor changed, across the whole range of the influence.
 7. The same data and random numbers give the same answer, and data with no answer is refused.
-8. The influence or carryover returned is the most likely one in its range. A fit is refused as runaway only when none inside the range is as likely as its edge.
+8. The influence or carryover returned is the most likely one in its range. A fit is refused as runaway only when none inside the range is more likely than its edge.
 9. A two-way map gets the same fit whether it's built by `mutual` or by `directed`.
 10. No model is less likely, beyond rounding, than one that it contains. Every model contains the ordinary one, and Durbin contains lag. With averaged weights and no link into an isolated place, Durbin contains error too.
 11. Each fit or refusal in a comparison is exactly what that model gives alone, and a refused model is never chosen.
@@ -20,6 +20,7 @@
 14. A tested place has the same standardized value, neighbors' mean and local score as it has with no watch list.
 15. With the same seed, a watch list of every place gives exactly the answer that no list gives.
 16. With averaged weights, adding a constant to the values or a predictor changes no effect, standard error of an effect, influence or carryover, beyond rounding.
+17. A fit that only ties with the edge is refused, whatever the values' units or the places' order.
 
 ## Other rules
 - A link of weight 0 is no link. A link from a place to itself is refused.
@@ -48,7 +49,7 @@
 - On a two-way map, the influence lies strictly between the first values on each side of 0 at which the model has no single solution. On any other map, it may go only as far below 0 as above, and a best fit at that edge is refused.
 - A runaway on a trade network of a few hundred countries is refused in seconds at most, in every model, however the countries are numbered.
 - An influence counts as no more likely than the edge unless its log likelihood is higher by 1e-12 for each place.
-- On a map without loops the range has no end. There a carryover is refused as runaway if the likelihood levels off as it grows, or doesn't depend on it, and as exact if the noise fades to nothing.
+- On a map without loops the range has no end. If the likelihood levels off as the carryover grows, or doesn't depend on it, that level is the edge, and the fit is refused as runaway unless some carryover is more likely. It's refused as exact if the noise fades to nothing.
 - The carryover's search takes the point where rounding swamps the noise for the edge of the range.
 - A carryover at a peak with no curvature has no finite standard error, so it may be refused as an overflow.
 - Where long one-way chains would multiply a change by more than a float can hold, the search may take that for the edge of the range.

@@ -204,7 +204,7 @@ The influence stays below the first value above 0 at which the model has no sing
 - On long one-way chains, beyond where the influence would multiply a change by more than a float can hold, about 1e308.
 - In the error model, beyond where the carryover magnifies rounding until it hides the noise or the differences between predictors. That takes one-way chains, or weights many orders of magnitude apart, and with averaged weights it's always more than 1 from 0. The search is coarser as it nears that point.
 
-On a map without loops, the range has no end. If the error model's likelihood levels off as the carryover grows, or doesn't depend on it, the fit is refused as runaway.
+On a map without loops, the range has no end. If the error model's likelihood levels off as the carryover grows, or doesn't depend on it, that level is the edge. The fit is refused as runaway unless some carryover is more likely. A tie with the edge is always refused, on any map.
 
 With only a few groups, such as classes, the influence's standard error is rough, however many places each group has. So are the p-values that depend on it.
 

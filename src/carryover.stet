@@ -21,6 +21,14 @@ pub fn maximize(feedback: Feedback, disturbance: Disturbance, exact_length: F64)
   origin = ceiling.probe(feedback, 0.0) else panic("0 is always in range")
   var survey = Survey(disturbance, origin, disturbance.place_count)
 
+  // Without loops the determinant is always 1, and the edge is where the noise levels off.
+  if disturbance.level() is some(level) {
+    if level <= exact_length { fail :no_noise }
+
+    count = disturbance.place_count
+    survey.note_edge(likelihood.of_noise(Jet(level * level / F64(count)), count))
+  }
+
   // A good peak rules out most of the other side at once, so the survey starts uphill.
   is_rising = disturbance.try_at(0.0).squares.slope < 0.0
   for end in if is_rising { [above, -below] } else { [-below, above] } {

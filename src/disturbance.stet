@@ -13,6 +13,9 @@ import ./likelihood { Noise }
 // A sum may be off by this much of all its terms.
 const rounding = 1e-15
 
+// The caller's own numbers are only off in their last digit, which is this share of that.
+const inherited = 0.125
+
 // `find_under` may overlook a dip that's under the bar by no more than this share of it.
 const margin = 2.5e-13
 
@@ -25,22 +28,33 @@ data Column { own: List<F64>, lagged: List<F64>, length: F64, gross_lagged: F64 
 
 pub type Disturbance {
   pub readonly place_count: Size,
+  is_endless: Bool,
   // The axes of the ordinary model's columns, and what that model leaves unexplained.
   axes: List<Column>,
   residuals: Column,
 }
 
-// `lag` multiplies a column by W.
-pub fn Disturbance.new(basis: Basis, residuals: [F64], lag: fn([F64]) -> List<F64>) -> Disturbance {
+// `lag` multiplies a column by W. The range is endless on a map without loops.
+pub fn Disturbance.new(
+  basis: Basis,
+  outcome: [F64],
+  is_endless: Bool,
+  lag: fn([F64]) -> List<F64>,
+) -> Disturbance {
+  (residuals, gross_residuals) = (basis.solve(outcome).residuals, basis.gross_of_residuals(outcome))
   var space = copy basis, columns = List<Column>()
   space.force(residuals)
   count = space.size()
   for k, column in basis.axes + [copy residuals] {
+    // Every item has some rounding from the caller's numbers, even one that should be 0. An endless
+    // range magnifies that until it would pass for a peak.
+    gross = if k < basis.size() { basis.gross_of_axis(k) } else { gross_residuals }
+    least = if is_endless { inherited * gross / F64(column.size).sqrt() } else { 0.0 }
     var padded = Column {
       own: List.filled(k, 0.0) + [if k < basis.size() { 1.0 } else { length(residuals) }],
       lagged: space.coordinates_of(lag(column)),
       length: length(column),
-      gross_lagged: length(lag(column.map(item => item.abs()))),
+      gross_lagged: length(lag(column.map(item => max(item.abs(), least)))),
     }
 
     padded.own.grow_to(3 * count, 0.0)
@@ -53,7 +67,7 @@ pub fn Disturbance.new(basis: Basis, residuals: [F64], lag: fn([F64]) -> List<F6
   }
 
   last = columns.pop() else panic("the residuals are always there")
-  Disturbance { place_count: residuals.size, axes: columns, residuals: last }
+  Disturbance { place_count: residuals.size, is_endless, axes: columns, residuals: last }
 }
 
 fn Column.filtered(self, carryover: F64) -> List<F64> { minus_multiple(@own, carryover, @lagged) }
@@ -75,6 +89,43 @@ fn Disturbance.keeps_apart(self, carryover: F64) -> Bool {
   }
 
   @blur(@try_at(carryover)) < 1.0
+}
+
+// The length that the noise levels off at, if the range is endless and the noise doesn't grow with
+// the carryover. No trial can show this to the last digits, since its rounding does grow.
+//
+// Far out, a filtered column points along its lag, unless earlier columns cancel that. Then what's
+// left of it takes the lag's place. The noise stays finite only if the residuals' lag cancels too.
+pub fn Disturbance.level(self) -> F64? {
+  if not @is_endless { return none }
+
+  var lags = Basis(), columns = List<Column>(), cancellations = 0
+  for axis in @axes {
+    var column = copy axis
+    while not lags.add_sums(column.lagged, [column.gross_lagged]) {
+      // Each one uses up a power of the carryover, so only rounding could make more than the axes.
+      cancellations += 1
+      if cancellations > @axes.size { return none }
+      column = column.with_lag_canceled(lags, columns)
+    }
+
+    columns.push(column)
+  }
+
+  if lags.add_sums(@residuals.lagged, [@residuals.gross_lagged]) { return none }
+  length(lags.solve(@residuals.with_lag_canceled(lags, columns).lagged).residuals)
+}
+
+// Takes away the mix of the columns that has this one's lag. The rest is the same at any carryover,
+// so it points the same way as a column that's all lag.
+fn Column.with_lag_canceled(self, lags: Basis, columns: [Column]) -> Column {
+  var rest = copy @own, gross = @length
+  for k, amount in lags.solve(@lagged).coefficients {
+    rest = minus_multiple(rest, amount, columns[k].own)
+    gross += amount.abs() * columns[k].length
+  }
+
+  Column { own: List.filled(rest.size, 0.0), lagged: rest, length: 0.0, gross_lagged: gross }
 }
 
 // The best fit for one carryover.

@@ -32,8 +32,7 @@ fn Sample.squares(self, carryover: F64) -> F64 {
 }
 
 fn Sample.disturbance(self) -> Disturbance {
-  basis = @basis(0.0)
-  Disturbance(basis, basis.solve(@values).residuals, column => @lag(column))
+  Disturbance(@basis(0.0), @values, is_endless: false, lag: column => @lag(column))
 }
 
 test "a trial has the sum of squares of a fit on every place, and its derivatives" (seed: u32) {
@@ -91,4 +90,24 @@ test "rounding doesn't pass for a dip where the filter wipes out the intercept" 
   at_limit = 2.0 - F64(2).sqrt()
   expect disturbance.find_under(Jet(at_limit * 0.999), 0.0, 1.0) is none
   expect disturbance.find_under(Jet(at_limit * 1.001), 0.0, 1.0) is not none
+}
+
+test "the noise levels off where the trials are heading, and only if it doesn't grow" (seed: u32) {
+  // Each place follows the first few that come before it.
+  var rng = random.new(seed)
+  leaders = rng.between(1, 3)
+  weights = List.filled_by(9, from => {
+    List.filled_by(9, to => if to < min(from, leaders) { 0.5 + rng.float() } else { 0.0 })
+  })
+
+  // It takes a column for each leader to cancel their disturbances.
+  columns = List.filled_by(rng.between(1, 4), _ => List.filled_by(9, _ => rng.normal()))
+  sample = Sample { weights, columns, values: List.filled_by(9, _ => rng.normal()) }
+  level = Disturbance(sample.basis(0.0), sample.values, true, column => sample.lag(column)).level()
+  expect (level is none) == (columns.size < leaders)
+  if level is some(found) {
+    // The noise comes to its level from above on one side, and from below on the other.
+    far_out = (sample.squares(-1e8) + sample.squares(1e8)) / 2.0
+    expect (found * found / far_out).is_near(1.0, 1e-3)
+  }
 }

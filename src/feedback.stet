@@ -80,6 +80,9 @@ pub fn Feedback.factor(self, influence: F64) -> Factors? {
   @eliminate(influence)
 }
 
+// Whether the range has no end that rounding would let a search reach, as on a map without loops.
+pub fn Feedback.is_endless(self) -> Bool { @factor(1.0 / F64.epsilon()) is not none }
+
 // The pivots, if they're all positive. Below 0, that doesn't show that the influence is in range.
 pub fn Feedback.pivots(self, influence: F64) -> List<Jet>? { (try @eliminate(influence)).pivots }
 

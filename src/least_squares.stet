@@ -42,8 +42,22 @@ pub fn Basis.exact_length(self, column: [F64]) -> F64 {
 }
 
 fn Basis.tolerance(self, column: [F64], along: [F64], gross_length: F64) -> F64 {
-  in_mix = math.dot(@coefficients_of(along).map(amount => amount.abs()), @gross_lengths)
-  negligible * length(column) + rounding * (gross_length + in_mix)
+  negligible * length(column) + rounding * (gross_length + @gross_of_mix(along))
+}
+
+// How long the mix with these coordinates would be if none of its terms canceled out.
+fn Basis.gross_of_mix(self, along: [F64]) -> F64 {
+  math.dot(@coefficients_of(along).map(amount => amount.abs()), @gross_lengths)
+}
+
+// The same for an axis, which is a mix of the columns up to its own.
+pub fn Basis.gross_of_axis(self, k: Size) -> F64 {
+  @gross_of_mix(List.filled_by(@axes.size, j => F64(Int(j == k))))
+}
+
+// The same for a column's residuals.
+pub fn Basis.gross_of_residuals(self, column: [F64]) -> F64 {
+  length(column) + @gross_of_mix(@project(column).0)
 }
 
 // Adds a column that's known not to be a mix of the others, however close it comes.

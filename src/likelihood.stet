@@ -129,6 +129,10 @@ pub fn Survey.new(noise: any Noise, origin: Probe, place_count: Size) -> Survey 
 // Whether the best is no better than the edge. A climb couldn't tell, since the edge may be level.
 pub fn Survey.is_runaway(self) -> Bool { @at_edge > @best.value - @tie }
 
+pub fn Survey.note_edge(edit self, log_likelihood: Jet) {
+  @at_edge = max(@at_edge, log_likelihood.value)
+}
+
 fn Survey.offer(edit self, influence: F64, log_likelihood: Jet) {
   if log_likelihood.value > @best.value { (@best_at, @best) = (influence, log_likelihood) }
 }
@@ -163,7 +167,7 @@ pub fn Survey.cover(
 
     if not (low < influence < high) {
       if outer is none {
-        @at_edge = max(@at_edge, noise.log_likelihood(near, inner.log_determinant).value)
+        @note_edge(noise.log_likelihood(near, inner.log_determinant))
       }
     } else if take ceiling.probe(feedback, influence) is some(probe) {
       @offer(influence, noise.log_likelihood(influence, probe.log_determinant))

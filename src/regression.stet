@@ -251,9 +251,13 @@ fn solve_ordinary(take basis: Basis, outcome: [F64]) -> Solved fails Problem {
 fn solve_error(basis: Basis, neighbors: Neighbors, weight_unit: F64, outcome: [F64]) -> Solved
     fails Problem {
   ordinary = solve_ordinary(basis, outcome)
-  disturbance =
-    Disturbance(basis, ordinary.residuals, column => lag(neighbors, weight_unit, column))
   feedback = Feedback(neighbors)
+  disturbance = Disturbance(
+    basis,
+    outcome,
+    feedback.is_endless(),
+    column => lag(neighbors, weight_unit, column),
+  )
   peak = carryover.maximize(feedback, disturbance, basis.exact_length(outcome))
 
   trial = disturbance.try_at(peak.influence)
