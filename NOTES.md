@@ -48,7 +48,7 @@
 - A map is two-way if every link of positive weight has a reverse of exactly the same weight as given, before any averaging.
 - On a two-way map, the influence lies strictly between the first values on each side of 0 at which the model has no single solution. On any other map, it may go only as far below 0 as above, and a best fit at that edge is refused.
 - A runaway on a trade network of a few hundred countries is refused in seconds at most, in every model, however the countries are numbered.
-- An influence counts as no more likely than the edge unless its log likelihood is higher by 1e-12 for each place.
+- An influence counts as no more likely than the edge unless its log likelihood is higher by 1e-12 for each place, and by more than the rounding of the values and predictors could make it.
 - On a map without loops the range has no end. If the likelihood levels off as the carryover grows, or doesn't depend on it, that level is the edge, and the fit is refused as runaway unless some carryover is more likely. It's refused as exact if the noise fades to nothing.
 - The carryover's search takes the point where rounding swamps the noise for the edge of the range.
 - A carryover at a peak with no curvature has no finite standard error, so it may be refused as an overflow.

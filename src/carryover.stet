@@ -10,8 +10,9 @@ import ./problem { Problem }
 // A fit is exact if this much of its noise could be rounding, which is 1e-14 of all its terms.
 const exact_blur = 0.1
 
-// A fit counts as exact if its noise is no longer than `exact_length`.
-pub fn maximize(feedback: Feedback, disturbance: Disturbance, exact_length: F64) -> Peak
+// A fit counts as exact if its noise is no longer than `exact_length`. The caller's own rounding
+// may change the noise by `doubt` of its length.
+pub fn maximize(feedback: Feedback, disturbance: Disturbance, exact_length: F64, doubt: F64) -> Peak
     fails Problem {
   (above, below) = (reach(feedback, disturbance, 1.0), reach(feedback, disturbance, -1.0))
   if [above, -below].any(end => becomes_exact(feedback, disturbance, exact_length, end)) {
@@ -19,7 +20,7 @@ pub fn maximize(feedback: Feedback, disturbance: Disturbance, exact_length: F64)
   }
 
   origin = ceiling.probe(feedback, 0.0) else panic("0 is always in range")
-  var survey = Survey(disturbance, origin, disturbance.place_count)
+  var survey = Survey(disturbance, origin, disturbance.place_count, doubt)
 
   // Without loops the determinant is always 1, and the edge is where the noise levels off.
   if disturbance.level() is some(level) {

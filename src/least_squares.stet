@@ -41,6 +41,11 @@ pub fn Basis.exact_length(self, column: [F64]) -> F64 {
   @tolerance(column, @project(column).0, length(column))
 }
 
+// What share of a column's residuals could be from the last few digits of the numbers behind them.
+pub fn Basis.doubt(self, column: [F64]) -> F64 {
+  4.0 * F64.epsilon() * @gross_of_residuals(column) / length(@project(column).1)
+}
+
 fn Basis.tolerance(self, column: [F64], along: [F64], gross_length: F64) -> F64 {
   negligible * length(column) + rounding * (gross_length + @gross_of_mix(along))
 }

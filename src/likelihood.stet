@@ -66,12 +66,12 @@ Misfit is Noise {
 
 pub data Peak { influence: F64, log_likelihood: Jet, factors: Factors }
 
-pub fn maximize(feedback: Feedback, misfit: Misfit) -> Peak fails Problem {
+pub fn maximize(feedback: Feedback, misfit: Misfit, doubt: F64 = 0.0) -> Peak fails Problem {
   reach = reach(feedback, misfit)
   if feedback.is_two_way { return climb(feedback, misfit, 0.0, reach) }
 
   origin = ceiling.probe(feedback, 0.0) else panic("0 is always in range")
-  var survey = Survey(misfit, origin, misfit.place_count)
+  var survey = Survey(misfit, origin, misfit.place_count, doubt)
 
   // Above 0 the determinant only falls, so there's a peak there only if the noise falls too.
   if misfit.least_at > 0.0 {
@@ -119,10 +119,11 @@ pub type Survey {
 // Influences that haven't been ruled out. With no outer probe, they go on to the edge.
 type Stretch { inner: Frozen<Probe>, outer: Frozen<Probe>? }
 
-pub fn Survey.new(noise: any Noise, origin: Probe, place_count: Size) -> Survey {
+// The caller's own rounding may change the noise by `doubt` of its length.
+pub fn Survey.new(noise: any Noise, origin: Probe, place_count: Size, doubt: F64) -> Survey {
   Survey {
     best: noise.log_likelihood(0.0, origin.log_determinant),
-    tie: negligible * F64(place_count),
+    tie: max(negligible, doubt) * F64(place_count),
   }
 }
 

@@ -258,7 +258,8 @@ fn solve_error(basis: Basis, neighbors: Neighbors, weight_unit: F64, outcome: [F
     feedback.is_endless(),
     column => lag(neighbors, weight_unit, column),
   )
-  peak = carryover.maximize(feedback, disturbance, basis.exact_length(outcome))
+  peak =
+    carryover.maximize(feedback, disturbance, basis.exact_length(outcome), basis.doubt(outcome))
 
   trial = disturbance.try_at(peak.influence)
   shifts = trial.shifts.map(shift => shift.value)
@@ -298,7 +299,7 @@ fn solve_lag(take basis: Basis, neighbors: Neighbors, weight_unit: F64, outcome:
 
   misfit = Misfit { place_count: outcome.size, least: math.dot(closest, closest), least_at, growth }
   feedback = Feedback(neighbors)
-  peak = likelihood.maximize(feedback, misfit)
+  peak = likelihood.maximize(feedback, misfit, basis.doubt(outcome))
   influence = Jet.variable(peak.influence)
   Solved {
     strength: strength_at(peak),
