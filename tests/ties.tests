@@ -104,3 +104,15 @@ test "on a map with loops, a tie with the edge is refused however it's stated" (
   nudged.values[nudged.values.size - 1] += if model is :lag { -1e-8 } else { 1e-8 }
   expect nudged.restated(10.0, edit rng).strength(model) succeeds
 }
+
+test "a peak that beats the level is found, in any units" {
+  links = [(1, 0, 3), (2, 1, 4), (3, 1, 3), (4, 0, 4)].map(((from, to, weight)) => Link {
+    from,
+    to,
+    weight: F64(weight),
+  })
+
+  unit = F64(each(1..=20)) / 10.0
+  values = floats([3, 2, 3, 2, 0]).map(value => value * unit)
+  expect Study { links, values, weighting: :as_given }.strength(:error).to_fixed(3) == "-6.259"
+}
