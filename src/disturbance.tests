@@ -31,8 +31,8 @@ fn Sample.squares(self, carryover: F64) -> F64 {
     .powi(2)
 }
 
-fn Sample.disturbance(self) -> Disturbance {
-  Disturbance(@basis(0.0), @values, is_endless: false, lag: column => @lag(column))
+fn Sample.disturbance(self, is_endless: Bool = false) -> Disturbance {
+  Disturbance(@basis(0.0), @values, is_endless, column => @lag(column))
 }
 
 test "a trial has the sum of squares of a fit on every place, and its derivatives" (seed: u32) {
@@ -92,22 +92,40 @@ test "rounding doesn't pass for a dip where the filter wipes out the intercept" 
   expect disturbance.find_under(Jet(at_limit * 1.001), 0.0, 1.0) is not none
 }
 
-test "the noise levels off where the trials are heading, and only if it doesn't grow" (seed: u32) {
-  // Each place follows the first few that come before it.
-  var rng = random.new(seed)
-  leaders = rng.between(1, 3)
+// Each place follows the leaders that come before it, so there are no loops.
+fn followers(leaders: Size, column_count: Size, edit rng: Rng) -> Sample {
   weights = List.filled_by(9, from => {
     List.filled_by(9, to => if to < min(from, leaders) { 0.5 + rng.float() } else { 0.0 })
   })
 
+  columns = List.filled_by(column_count, _ => List.filled_by(9, _ => rng.normal()))
+  Sample { weights, columns, values: List.filled_by(9, _ => rng.normal()) }
+}
+
+test "the noise levels off where the trials are heading, and only if it doesn't grow" (seed: u32) {
+  var rng = random.new(seed)
+  (leaders, column_count) = (rng.between(1, 3), rng.between(1, 4))
+  sample = followers(leaders, column_count, edit rng)
+  level = sample.disturbance(is_endless: true).level()
+
   // It takes a column for each leader to cancel their disturbances.
-  columns = List.filled_by(rng.between(1, 4), _ => List.filled_by(9, _ => rng.normal()))
-  sample = Sample { weights, columns, values: List.filled_by(9, _ => rng.normal()) }
-  level = Disturbance(sample.basis(0.0), sample.values, true, column => sample.lag(column)).level()
-  expect (level is none) == (columns.size < leaders)
+  expect (level is none) == (column_count < leaders)
   if level is some(found) {
     // The noise comes to its level from above on one side, and from below on the other.
     far_out = (sample.squares(-1e8) + sample.squares(1e8)) / 2.0
     expect (found * found / far_out).is_near(1.0, 1e-3)
+  }
+}
+
+test "a dip near 0 is found, however far out the search goes" (seed: u32) {
+  var rng = random.new(seed)
+  sample = followers(rng.between(1, 3), rng.between(1, 4), edit rng)
+  (disturbance, side) = (sample.disturbance(is_endless: true), each(-1.0, 1.0))
+  shortest = List.filled_by(40, at => sample.squares(side * F64(at + 1) / 4.0).sqrt()).min()
+    else panic("it isn't empty")
+
+  for digits in 1..=15 {
+    end = side * F64(10).powi(digits)
+    expect disturbance.find_under(Jet(shortest + 1e-6), 0.0, end) is not none
   }
 }
