@@ -22,6 +22,9 @@ const margin = 2.5e-13
 // A series that's still going after this many terms is given up, in favor of a shorter span.
 const most_terms = 64
 
+// A trial only speaks for carryovers that are at most this many times nearer to 0.
+const widest = 32.0
+
 // A column and its lag, as coordinates along a few axes that span all such columns. So the time
 // that a carryover takes to try doesn't depend on the number of places.
 data Column { own: List<F64>, lagged: List<F64>, length: F64, gross_lagged: F64 }
@@ -233,7 +236,9 @@ pub fn Disturbance.find_under(self, bar: Jet, start: F64, end: F64) -> F64? {
     noise_length = trial.squares.value.sqrt() * (1.0 + 2.0 * @blur(trial))
     if noise_length < here.value * (1.0 + margin) { return middle }
 
-    if @floor(trial, radius) is some(floor) {
+    // A floor has its trial's rounding, which would hide a dip that's far nearer to 0.
+    is_narrow = middle.abs() <= widest * max(1.0, middle.abs() - radius)
+    if is_narrow and @floor(trial, radius) is some(floor) {
       doubt = 1.0 + 2.0 * @blur(trial, radius)
       excess = here.square_within(radius) - floor * (doubt * doubt)
       if excess.highest_within(radius) <= 0.0 { continue }
