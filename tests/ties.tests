@@ -116,3 +116,27 @@ test "a peak that beats the level is found, in any units" {
   values = floats([3, 2, 3, 2, 0]).map(value => value * unit)
   expect Study { links, values, weighting: :as_given }.strength(:error).to_fixed(3) == "-6.259"
 }
+
+test "of two peaks that are equally high, the nearer to 0 is returned from any zero" {
+  // The other is at -4.1623.
+  links = links_of([(2, 0), (2, 1), (3, 0), (3, 1), (3, 2)])
+    + [4, 5, 6, 7].flat_map(from => List.filled_by(if from == 5 { 2 } else { 3 }, to => Link {
+      from,
+      to,
+    }))
+
+  zero = each(0.0, 100.0, 273.15, 1e6)
+  values = floats([0, 1, 1, 1, 1, 0, 1, 1, 0]).map(value => value + zero)
+  expect Study { links, values }.strength(:error).to_fixed(4) == "2.1623"
+}
+
+test "of two peaks that mirror each other, the positive one is returned" (seed: u32) {
+  var rng = random.new(seed)
+  study = Study {
+    links: links_of([(0, 5), (1, 5), (2, 3), (3, 2)]),
+    values: floats([1, 0, 1, 1, 0, 0]),
+    predictors: [floats([1, 1, 0, 1, 0, 0])],
+  }
+
+  expect study.restated(1e6, edit rng).strength(:error).to_fixed(4) == "0.4875"
+}
