@@ -1,6 +1,7 @@
-// Rounding never decides between a fit and the edge of its range.
+// Rounding never decides between a fit and the edge of its range, or between two peaks.
 import moran { Link, Model, Neighbors, Problem, Weighting }
 import random { Rng }
+import ./dense { Plain }
 import ./maps { Matrix, floats }
 
 fn links_of(ends: [(Int, Int)]) -> List<Link> { ends.map(((from, to)) => Link { from, to }) }
@@ -139,4 +140,54 @@ test "of two peaks that mirror each other, the positive one is returned" (seed: 
   }
 
   expect study.restated(1e6, edit rng).strength(:error).to_fixed(4) == "0.4875"
+}
+
+// Places 0, 1 and the last are isolated. Place 2 follows the first two, and the rest follow the
+// first three. The likelihood often has two peaks here, and then they're equally high.
+test "on a map with twin peaks, the nearer to 0 is returned however it's stated" (seed: u32) {
+  var rng = random.new(seed), links = links_of([(2, 0), (2, 1)])
+  size = rng.between(6, 12)
+  for from in 3..size - 1 {
+    links += links_of([(from, 0), (from, 1)]) + [Link { from, to: 2, weight: 3.0 * rng.float() }]
+  }
+
+  study = Study { links, values: maps.noise(size, edit rng) }
+  strength = study.strength(:error) catch problem {
+    expect problem == :runaway_influence
+    return
+  }
+
+  restated = study.restated(1e3, edit rng).strength(:error)
+  expect restated.is_near(strength, 1e-3 * max(1.0, strength.abs()))
+
+  isolated = List.filled_by(size, place => F64(Int(place < 2 or place == size - 1)))
+  plain = Plain {
+    weights: maps.sample_of(size, links, :average).weights,
+    values: study.values,
+    columns: [List.filled(size, 1.0), isolated],
+    is_error: true,
+  }
+
+  nearer_peaks = peak_heights(plain, min(0.98 * strength.abs(), 10.0))
+  expect nearer_peaks.all(height => height < plain.profile(strength) - 1e-9)
+}
+
+// The height of each peak that a scan finds within this distance of 0.
+fn peak_heights(plain: Plain, distance: F64) -> List<F64> {
+  step = distance / 20.0
+  heights = List.filled_by(41, at => plain.profile(F64(at - 20) * step))
+  var peaks = List<F64>()
+  for at in 1..40 {
+    if not (heights[at - 1] < heights[at] and heights[at] > heights[at + 1]) { continue }
+
+    var low = F64(at - 21) * step, high = F64(at - 19) * step
+    for _ in 0..40 {
+      (left, right) = ((2.0 * low + high) / 3.0, (low + 2.0 * high) / 3.0)
+      if plain.profile(left) < plain.profile(right) { low = left } else { high = right }
+    }
+
+    peaks.push(plain.profile(low))
+  }
+
+  peaks
 }
