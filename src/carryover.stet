@@ -10,6 +10,9 @@ import ./problem { Problem }
 // A fit is exact if this much of its noise could be rounding, which is 1e-14 of all its terms.
 const exact_blur = 0.1
 
+// A tie counts as another peak if it's no more than this share as far from 0 as the best.
+const inward = 0.99
+
 // A fit counts as exact if its noise is no longer than `exact_length`. The caller's own rounding
 // may change the noise by `doubt` of its length.
 pub fn maximize(feedback: Feedback, disturbance: Disturbance, exact_length: F64, doubt: F64) -> Peak
@@ -39,18 +42,67 @@ pub fn maximize(feedback: Feedback, disturbance: Disturbance, exact_length: F64,
   // If the coefficients grow without bound as the noise shrinks, rounding stops them short of it.
   if disturbance.blur(disturbance.try_at(survey.best_at)) >= exact_blur { fail :no_noise }
   if survey.is_runaway() or is_level(feedback, disturbance, survey) { fail :runaway_influence }
-  polish(feedback, disturbance, survey, max(above, below))
+  peak = polish(feedback, disturbance, survey, survey.best_at, max(above, below))
+  break_tie(feedback, disturbance, survey, peak)
 }
 
-// Climbs the last little way. If the peak is so flat that a climb strays, the survey's best stands.
-fn polish(feedback: Feedback, disturbance: Disturbance, survey: Survey, reach: F64) -> Peak {
+// The shape of a map can make two peaks equally high, and then rounding decides which one the
+// survey finds. So the nearest to 0 is taken, or the positive one of two that mirror each other.
+fn break_tie(
+  feedback: Feedback,
+  disturbance: Disturbance,
+  survey: Survey,
+  take peak: Peak,
+) -> Peak {
+  trial = disturbance.try_at(peak.influence)
+  slack = survey.tie / F64(disturbance.place_count) + 4.0 * disturbance.blur(trial)
+  bar = trial.squares.value.sqrt() * (1.0 + slack)
+
+  // Without loops, the noise alone decides the likelihood.
+  var best = peak
+  while disturbance.is_endless {
+    end = inward * best.influence
+    other = disturbance.find_under(Jet(bar), -end, end) else break
+
+    // With no dip between the two, that's only the shoulder of a broad peak.
+    if noise_at(disturbance, (other + best.influence) / 2.0) < bar { break }
+    best = polish(feedback, disturbance, survey, other, end.abs())
+  }
+
+  if best.influence < 0.0
+      and noise_at(disturbance, -best.influence) < bar
+      and peak_at(feedback, disturbance, -best.influence) is some(mirrored)
+      and is_tied(disturbance, survey, mirrored) {
+    return mirrored
+  }
+
+  best
+}
+
+fn noise_at(disturbance: Disturbance, carryover: F64) -> F64 {
+  disturbance.try_at(carryover).squares.value.sqrt()
+}
+
+// Climbs the last little way. If the peak is so flat that a climb strays, its start stands.
+fn polish(
+  feedback: Feedback,
+  disturbance: Disturbance,
+  survey: Survey,
+  start: F64,
+  reach: F64,
+) -> Peak {
   {
-    peak = likelihood.climb(feedback, disturbance, survey.best_at, reach)
-    if is_tied(disturbance, survey, peak.influence, peak.log_likelihood) { return peak }
+    peak = likelihood.climb(feedback, disturbance, start, reach)
+    if is_tied(disturbance, survey, peak) { return peak }
   } catch _ {}
 
-  factors = feedback.factor(survey.best_at) else panic("the survey's best is in range")
-  Peak { influence: survey.best_at, log_likelihood: survey.best, factors }
+  peak_at(feedback, disturbance, start) else panic("the start is in range")
+}
+
+fn peak_at(feedback: Feedback, disturbance: Disturbance, carryover: F64) -> Peak? {
+  factors = try feedback.factor(carryover)
+  log_likelihood = disturbance.log_likelihood(carryover, factors.log_determinant())
+  Peak { influence: carryover, log_likelihood, factors }
 }
 
 // Returns a distance from 0 that any answer on this side is within.
@@ -87,18 +139,12 @@ fn is_level(feedback: Feedback, disturbance: Disturbance, survey: Survey) -> Boo
   if feedback.is_two_way { return false }
 
   further = 2.0 * survey.best_at + F64(1.1).copysign(survey.best_at)
-  factors = feedback.factor(further) else return false
-  is_tied(
-    disturbance,
-    survey,
-    further,
-    disturbance.log_likelihood(further, factors.log_determinant()),
-  )
+  peak_at(feedback, disturbance, further) is some(other) and is_tied(disturbance, survey, other)
 }
 
 // Whether this carryover is as likely as the best, but for rounding.
-fn is_tied(disturbance: Disturbance, survey: Survey, carryover: F64, log_likelihood: Jet) -> Bool {
-  rounding =
-    2.0 * F64(disturbance.place_count) * disturbance.blur(disturbance.try_at(carryover)).log1p()
-  log_likelihood.value + rounding > survey.best.value - survey.tie
+fn is_tied(disturbance: Disturbance, survey: Survey, other: Peak) -> Bool {
+  blur = disturbance.blur(disturbance.try_at(other.influence))
+  rounding = 2.0 * F64(disturbance.place_count) * blur.log1p()
+  other.log_likelihood.value + rounding > survey.best.value - survey.tie
 }

@@ -31,7 +31,7 @@ data Column { own: List<F64>, lagged: List<F64>, length: F64, gross_lagged: F64 
 
 pub type Disturbance {
   pub readonly place_count: Size,
-  is_endless: Bool,
+  pub readonly is_endless: Bool,
   // The axes of the ordinary model's columns, and what that model leaves unexplained.
   axes: List<Column>,
   residuals: Column,
