@@ -13,9 +13,6 @@ import ./likelihood { Noise }
 // A sum may be off by this much of all its terms.
 const rounding = 1e-15
 
-// The caller's own numbers are only off in their last digit, which is this share of that.
-const inherited = 0.125
-
 // `find_under` may overlook a dip that's under the bar by no more than this share of it.
 const margin = 2.5e-13
 
@@ -44,20 +41,16 @@ pub fn Disturbance.new(
   is_endless: Bool,
   lag: fn([F64]) -> List<F64>,
 ) -> Disturbance {
-  (residuals, gross_residuals) = (basis.solve(outcome).residuals, basis.gross_of_residuals(outcome))
+  residuals = basis.solve(outcome).residuals
   var space = copy basis, columns = List<Column>()
   space.force(residuals)
   count = space.size()
   for k, column in basis.axes + [copy residuals] {
-    // Every item has some rounding from the caller's numbers, even one that should be 0. An endless
-    // range magnifies that until it would pass for a peak.
-    gross = if k < basis.size() { basis.gross_of_axis(k) } else { gross_residuals }
-    least = if is_endless { inherited * gross / F64(column.size).sqrt() } else { 0.0 }
     var padded = Column {
       own: List.filled(k, 0.0) + [if k < basis.size() { 1.0 } else { length(residuals) }],
       lagged: space.coordinates_of(lag(column)),
       length: length(column),
-      gross_lagged: length(lag(column.map(item => max(item.abs(), least)))),
+      gross_lagged: length(lag(column.map(item => item.abs()))),
     }
 
     padded.own.grow_to(3 * count, 0.0)
@@ -69,8 +62,25 @@ pub fn Disturbance.new(
     columns.push(padded)
   }
 
+  if is_endless {
+    gross_lengths = List.filled_by(basis.size(), k => basis.gross_of_axis(k))
+    drop_stray_lags(edit columns, gross_lengths + [basis.gross_of_residuals(outcome)])
+  }
+
   last = columns.pop() else panic("the residuals are always there")
   Disturbance { place_count: residuals.size, is_endless, axes: columns, residuals: last }
+}
+
+// A lag may be a mix of the earlier ones, but for the rounding of the caller's own numbers. An
+// endless range would magnify what's left until it passed for a peak, so it's taken away.
+fn drop_stray_lags(edit columns: [Column], gross_lengths: [F64]) {
+  var lags = Basis()
+  for k, gross in gross_lengths {
+    edit lagged = columns[k].lagged
+    if not lags.add_sums(lagged, [gross]) {
+      lagged = minus_multiple(lagged, 1.0, lags.solve(lagged).residuals)
+    }
+  }
 }
 
 fn Column.filtered(self, carryover: F64) -> List<F64> { minus_multiple(@own, carryover, @lagged) }

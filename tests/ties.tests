@@ -6,6 +6,10 @@ import ./maps { Matrix, floats }
 
 fn links_of(ends: [(Int, Int)]) -> List<Link> { ends.map(((from, to)) => Link { from, to }) }
 
+fn weighted(links: [(Int, Int, Int)]) -> List<Link> {
+  links.map(((from, to, weight)) => Link { from, to, weight: F64(weight) })
+}
+
 test "a carryover that's only as likely as the level far out is refused" {
   people = Neighbors.directed(6, links_of([(0, 1), (2, 0), (3, 0), (3, 1), (4, 0), (5, 0)]))
   unit = each(1.0, 0.1, 3.0, 7.0, 10.0)
@@ -83,11 +87,7 @@ test "on a map with loops, a tie with the edge is refused however it's stated" (
     (
       Model.error,
       Study {
-        links: List.filled_by(5, from => Link {
-          from,
-          to: (from + 1) % 5,
-          weight: floats([1, 4, 3, 3, 2])[from],
-        }),
+        links: weighted([(0, 1, 1), (1, 2, 4), (2, 3, 3), (3, 4, 3), (4, 0, 2)]),
         values: [
           0.7307021910558059, -0.5474040295177893, 0.46250545469821785, -0.3127702782179522,
           0.8369791758676192,
@@ -107,12 +107,7 @@ test "on a map with loops, a tie with the edge is refused however it's stated" (
 }
 
 test "a peak that beats the level is found, in any units" {
-  links = [(1, 0, 3), (2, 1, 4), (3, 1, 3), (4, 0, 4)].map(((from, to, weight)) => Link {
-    from,
-    to,
-    weight: F64(weight),
-  })
-
+  links = weighted([(1, 0, 3), (2, 1, 4), (3, 1, 3), (4, 0, 4)])
   unit = F64(each(1..=20)) / 10.0
   values = floats([3, 2, 3, 2, 0]).map(value => value * unit)
   expect Study { links, values, weighting: :as_given }.strength(:error).to_fixed(3) == "-6.259"
@@ -190,4 +185,31 @@ fn peak_heights(plain: Plain, distance: F64) -> List<F64> {
   }
 
   peaks
+}
+
+test "a slight peak far out is found in kelvins too" {
+  links = weighted([
+    (2, 0, 4),
+    (2, 1, 1),
+    (3, 0, 2),
+    (3, 2, 4),
+    (4, 0, 1),
+    (4, 1, 2),
+    (4, 2, 4),
+    (5, 1, 4),
+    (6, 0, 1),
+    (6, 2, 1),
+    (8, 1, 4),
+    (8, 2, 2),
+  ])
+
+  zero = each(0.0, 273.15)
+  study = Study {
+    links,
+    values: floats([0, 1, 1, 1, 0, 0, 0, 1, 0]).map(tenths => tenths * 0.1 + zero),
+    predictors: [floats([0, 1, 1, 1, 1, 1, 0, 1, 1]).map(x => x + zero)],
+    weighting: :as_given,
+  }
+
+  expect study.strength(:error).to_fixed(0) == "-2307"
 }
