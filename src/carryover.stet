@@ -26,11 +26,12 @@ pub fn maximize(feedback: Feedback, disturbance: Disturbance, exact_length: F64,
   var survey = Survey(disturbance, origin, disturbance.place_count, doubt)
 
   // Without loops the determinant is always 1, and the edge is where the noise levels off.
-  if disturbance.level() is some(level) {
-    if level <= exact_length { fail :no_noise }
+  level = disturbance.level()
+  if level is some(length) {
+    if length <= exact_length { fail :no_noise }
 
     count = disturbance.place_count
-    survey.note_edge(likelihood.of_noise(Jet(level * level / F64(count)), count))
+    survey.note_edge(likelihood.of_noise(Jet(length * length / F64(count)), count))
   }
 
   // A good peak rules out most of the other side at once, so the survey starts uphill.
@@ -41,7 +42,8 @@ pub fn maximize(feedback: Feedback, disturbance: Disturbance, exact_length: F64,
 
   // If the coefficients grow without bound as the noise shrinks, rounding stops them short of it.
   if disturbance.blur(disturbance.try_at(survey.best_at)) >= exact_blur { fail :no_noise }
-  if survey.is_runaway() or is_level(feedback, disturbance, survey) { fail :runaway_influence }
+  if survey.is_runaway() { fail :runaway_influence }
+  if level is none and looks_level(feedback, disturbance, survey) { fail :runaway_influence }
   peak = polish(feedback, disturbance, survey, survey.best_at, max(above, below))
   break_tie(feedback, disturbance, survey, peak)
 }
@@ -133,9 +135,9 @@ fn becomes_exact(
   feedback.factor(first) is not none
 }
 
-// Where the range has no end, the likelihood may level off toward it, or be level all the way. Then
-// the best that was found is tied with what's twice as far out.
-fn is_level(feedback: Feedback, disturbance: Disturbance, survey: Survey) -> Bool {
+// Where the range is very long, the likelihood may be level for as far as rounding lets it be seen.
+// Then the best that was found is tied with what's twice as far out.
+fn looks_level(feedback: Feedback, disturbance: Disturbance, survey: Survey) -> Bool {
   if feedback.is_two_way { return false }
 
   further = 2.0 * survey.best_at + F64(1.1).copysign(survey.best_at)

@@ -213,3 +213,16 @@ test "a slight peak far out is found in kelvins too" {
 
   expect study.strength(:error).to_fixed(0) == "-2307"
 }
+
+test "a peak that beats the level is returned, however little the likelihood falls beyond it" {
+  ends = links_of([(1, 0), (2, 0), (2, 1), (3, 0), (4, 0), (4, 1), (5, 1), (6, 1)])
+  weights = [1.84445, 0.03300, 68.82852, 0.08642, 8.43687, 8.15718, 1.57694, 67.25093]
+  study = Study {
+    links: List.filled_by(ends.size, at => Link { ..ends[at], weight: weights[at] }),
+    values: floats([0, 0, 0, 0, 1, 0, 0]),
+    weighting: :as_given,
+  }
+
+  // It's ahead by 3e-8.
+  expect 5_000.0 < study.strength(:error) < 6_500.0
+}
