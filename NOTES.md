@@ -26,6 +26,7 @@
 - A link of weight 0 is no link. A link from a place to itself is refused.
 - A repeated link is refused, but `mutual` takes a pair from both ends if the two weights are exactly equal.
 - An isolated place's value counts in the mean, the spread, the reshuffles and the regression, but not in the correction. In the regression, isolated places always share an intercept of their own.
+- README.md has to warn that unusual isolated places can make `overall` find a likeness, and point to the test of the residuals with no predictors.
 - The correction is Benjamini and Hochberg's, or Bonferroni's on request. It can't be turned off, and it applies to cold spots and exceptions too.
 - With a watch list, the places tested are those on it that have neighbors, and the correction counts only them. The whole map still gives the mean, the spread, the neighbors' values and the values that are reshuffled.
 - A place with neighbors that's off the watch list is labeled as not tested, and gets no evidence and no reshuffles.
@@ -45,6 +46,7 @@
 - In the ordinary and error models, the influence and every spillover are exactly 0, with a standard error of 0 and a p-value of 1. The direct and total effects equal the coefficient, and the residuals are the noise.
 - The error model's carryover has the influence's range and its rule for running away. A fit that becomes exact at a limit of that range is refused as exact.
 - With `:as_given` weights, a lag or Durbin fit depends on where the values have their zero, as in the textbook. README.md has to warn of that.
+- README.md has to warn that where small groups have levels of their own, neither the spillover nor the choice of model can be trusted, and that a few groups give false spillovers.
 - A map is two-way if every link of positive weight has a reverse of exactly the same weight as given, before any averaging.
 - On a two-way map, the influence lies strictly between the first values on each side of 0 at which the model has no single solution. On any other map, it may go only as far below 0 as above, and a best fit at that edge is refused.
 - A runaway on a trade network of a few hundred countries is refused in seconds at most, in every model, however the countries are numbered.

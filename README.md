@@ -65,6 +65,12 @@ Places are numbered from 0. `Link { from: 0, to: 3, weight: 2.5 }` makes place 3
 
 Bad input, such as a NaN, a negative weight or a repeated link, fails with a `moran.Problem` that says where it is.
 
+## The overall score
+
+**Unusual isolated places can make `overall` find a likeness that isn't there.** Their values count in the map's mean, so if they're all low, the other places all look high together. On a grid of 400 with pure noise, plus 40 isolated places that were 5 deviations lower, the score was significant on 65 of 200 maps. With 100 such places, it was on all 200.
+
+On a map with isolated places, check it with the test of the residuals and no predictors, `moran.test_residuals(neighbors, values, [])`. That gives them an intercept of their own, and it wasn't misled.
+
 ## Labels
 
 | `local.places[i].label` | The place's value | Its neighbors' mean |
@@ -190,6 +196,15 @@ A rating has the model's `fit`, its `parameter_count` and its `bic`, which is th
 
 Don't pass a regression's residuals to `overall`. Fitting ties them together, so reshuffling them raises false alarms. `moran.test_residuals(neighbors, values, predictors)` gives the same `score` for the ordinary model's residuals, with its exact mean (`expected`) and `deviation` under independent normal noise. Its two-sided `p_value()` is from the normal curve, and is 1 where the score can't vary.
 
+### Classes and other groups
+
+**Where small groups have levels of their own, neither the spillover nor the choice of model can be trusted.** Take 40 fully linked classes of 25 to 32, each with its own level, and no influence:
+
+- With a yes-or-no predictor for each class, the lag model's spillover was about -0.96, and significant in 40 of 40 studies. `compare` never chose the true, ordinary model.
+- Leaving those predictors out doesn't help. It gave a false spillover of about 3.5, also every time.
+
+**A few groups give false spillovers, and not just rough errors,** however many places each group has. With three classes and no influence, 25 of 100 studies found a significant one.
+
 ### The range of the influence
 
 All of this section holds for the error model's carryover too.
@@ -205,8 +220,6 @@ The influence stays below the first value above 0 at which the model has no sing
 - In the error model, beyond where the carryover magnifies rounding until it hides the noise or the differences between predictors. That takes one-way chains, or weights many orders of magnitude apart, and with averaged weights it's always more than 1 from 0. The search is coarser as it nears that point.
 
 On a map without loops, the range has no end. If the error model's likelihood levels off as the carryover grows, or doesn't depend on it, that level is the edge. The fit is refused as runaway unless some carryover is more likely. A tie with the edge is always refused, on any map.
-
-With only a few groups, such as classes, the influence's standard error is rough, however many places each group has. So are the p-values that depend on it.
 
 ## Speed
 
