@@ -150,7 +150,7 @@ In the first two, `influence` and every `spillover` are exactly 0, and `direct` 
 
 With `:as_given` weights, a lag or Durbin fit depends on where the values have their zero, so Celsius and kelvins give different answers. A Durbin fit depends on the predictors' zeros too. Averaged weights don't have that trouble.
 
-**Leave out a predictor that only marks the isolated places.** Their own intercept already allows for them, and `fit.isolated_offset` is what it adds. The data can't tell that intercept from such a predictor, whose effects would then depend on where the values have their zero. So every model refuses the first predictor that's a mix of the two intercepts and earlier predictors, as `:redundant_predictor(index)`. In Durbin, the predictors' values at the neighbors count too, so it refuses one that's the same all along each street.
+**Leave out a predictor that only marks the isolated places.** Their own intercept already allows for them, and `fit.isolated_offset` is what it adds. The data can't tell that intercept from such a predictor, whose effects would then depend on where the values have their zero. So every model refuses the first predictor that's a mix of the two intercepts and earlier predictors, as `:redundant_predictor(index)`. In Durbin, the predictors' values at the neighbors count too. So with averaged weights it refuses one that every place shares with its neighbors, such as the size of a pupil's class.
 
 In those two models a coefficient isn't a predictor's effect, because a change echoes through the neighbors. So read `fit.effects[k]`. Raising predictor k by 1 at one place changes that place by `direct`, and all the others together by `spillover`, on average. Each is an `Estimate` with a `value`, a `standard_error` and a `p_value()`. The errors assume many places, and normal noise of one size.
 
@@ -278,7 +278,7 @@ The proofs are about calls that return, and assume the claims of Stet's own libr
 - Proved: `p_alike` and `p_unlike` are above 0 and at most 1. A fit has effects for each predictor, and every `Estimate` in it is finite. It has an `isolated_offset` exactly when some place is isolated.
 - Only tested: the other refusals, that good data gets an answer, and the answers themselves. The overall score is compared with the textbook's formula, and its p-values with trying every arrangement of a small map. The regression and its errors are compared with a plain version on full matrices, and the effects with raising each predictor at each place in turn. Generated maps check that, with averaged weights, it doesn't matter where the values or a predictor have their zero.
 - Proved: the ordinary and error models have an influence and spillovers of exactly 0, with standard errors of 0 and p-values of 1. Their direct and total effects are the coefficient.
-- Only tested: the range of the influence and the carryover, that the answer is the most likely in it, and that a two-way map gets the same fit from `mutual` and `directed`. The search rules out the rest of the range by the reasoning in [src/likelihood.stet](src/likelihood.stet), [src/ceiling.stet](src/ceiling.stet) and [src/disturbance.stet](src/disturbance.stet), which the prover hasn't checked. Its answers and refusals are compared with a scan of the textbook's likelihood, on generated two-way maps and one-way loops. Ties with the edge are tried in drawn units and orders.
+- Only tested: the range of the influence and the carryover, that the answer is the most likely in it, and that a two-way map gets the same fit from `mutual` and `directed`. The search rules out the rest of the range by the reasoning in [src/likelihood.stet](src/likelihood.stet), [src/ceiling.stet](src/ceiling.stet) and [src/disturbance.stet](src/disturbance.stet), which the prover hasn't checked. Its answers and refusals are compared with a scan of the textbook's likelihood, on generated two-way maps and one-way loops. Ties with the edge and between peaks are tried in drawn units and orders.
 
 **`test_residuals` and `compare`**
 - Proved: each fails exactly when the ordinary model does, for the same reason.
