@@ -150,7 +150,7 @@ In the first two, `influence` and every `spillover` are exactly 0, and `direct` 
 
 With `:as_given` weights, a lag or Durbin fit depends on where the values have their zero, so Celsius and kelvins give different answers. A Durbin fit depends on the predictors' zeros too. Averaged weights don't have that trouble.
 
-**Leave out a predictor that only marks the isolated places.** Their own intercept already allows for them, and `fit.isolated_offset` is what it adds. The data can't tell that intercept from such a predictor, whose effects would then depend on where the values have their zero. So every model refuses the first predictor that's a mix of the two intercepts and earlier predictors, as `:redundant_predictor(index)`. In Durbin, the predictors' values at the neighbors count too. So with averaged weights it refuses one that every place shares with its neighbors, such as the size of a pupil's class.
+**Leave out a predictor that only marks the isolated places.** Their own intercept already allows for them, and `fit.isolated_offset` is what it adds. The data can't tell that intercept from such a predictor, whose effects would then depend on where the values have their zero. So every model refuses the first predictor that's a mix of the two intercepts and earlier predictors, as `:redundant_predictor(index)`. In Durbin, the predictors' values at the neighbors count too. So with averaged weights it refuses one that every place shares with its neighbors, such as the size of a pupil's class, unless it varies among the isolated places.
 
 In those two models a coefficient isn't a predictor's effect, because a change echoes through the neighbors. So read `fit.effects[k]`. Raising predictor k by 1 at one place changes that place by `direct`, and all the others together by `spillover`, on average. Each is an `Estimate` with a `value`, a `standard_error` and a `p_value()`. The errors assume many places, and normal noise of one size.
 
