@@ -1,8 +1,8 @@
 // The error model's likelihood can have several peaks, or none, on any kind of map.
 import moran { Link, Neighbors, Weighting }
 import random
-import ./dense { Plain }
-import ./maps { Sample }
+import ./helpers/dense { Plain }
+import ./helpers/maps { Sample }
 
 // A second peak is likeliest with few places to spare.
 test "on a small two-way map, the highest peak is returned" (seed: u32, weighting: Weighting) {
@@ -14,7 +14,7 @@ test "on a small two-way map, the highest peak is returned" (seed: u32, weightin
     maps.sample_of(size, moran.grid_links(1, size) + maps.both_ways(extra), weighting)
   predictors = List.filled_by(rng.between(1, size - 4), _ => maps.noise(size, edit rng))
   values = maps.noise(size, edit rng)
-  plain = Plain { weights, values, columns: [List.filled(size, 1.0)] + predictors, is_error: true }
+  plain = Plain(weights, values, predictors, :error)
 
   fit = moran.fit(neighbors, values, predictors, :error)
   carryover = fit.carryover?.value else panic("the error model has one")
@@ -131,9 +131,11 @@ test "on layers without loops, the answer is the most likely carryover" (
   })
 
   Sample { neighbors, weights } = maps.sample_of(size, links, weighting)
-  marks = List.filled_by(layers, layer => List.filled_by(size, at => F64(Int(at / 3 == layer))))
-  plain = Plain { weights, values: maps.noise(size, edit rng), columns: marks, is_error: true }
-  fit = moran.fit(neighbors, plain.values, marks[2..], :error)
+
+  // The first layer is isolated, so the two intercepts stand for the first two layers.
+  marks = List.filled_by(layers - 2, k => List.filled_by(size, at => F64(Int(at / 3 == k + 2))))
+  plain = Plain(weights, maps.noise(size, edit rng), marks, :error)
+  fit = moran.fit(neighbors, plain.values, marks, :error)
   for step in -40..=40 {
     expect plain.profile(F64(step) / 8.0) <= fit.log_likelihood + 1e-6
   }

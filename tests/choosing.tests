@@ -1,6 +1,6 @@
 // Worked examples of telling spillover from shared noise. Their numbers came with the requirements.
 import moran { Comparison, Estimate, Link, Model, Neighbors, ResidualTest }
-import ./maps { floats, show }
+import ./helpers/maps { floats, show }
 
 const harvest = floats([31, 34, 33, 32, 35, 24, 23, 25, 29, 29, 21, 21, 25, 32, 22, 20])
 const fertilizer = floats([3, 4, 4, 5, 6, 0, 1, 3, 1, 2, 0, 1, 0, 4, 0, 0])

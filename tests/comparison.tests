@@ -1,7 +1,7 @@
 // What has to hold of a comparison on any map.
 import moran { Comparison, Link, Model, Neighbors, Weighting }
 import random { Rng }
-import ./maps
+import ./helpers/maps
 
 data Study {
   links: List<Link>,

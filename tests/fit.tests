@@ -1,7 +1,7 @@
 import moran { Estimate, Fit, Link, Model, Neighbors, Weighting }
 import random { Rng }
-import ./dense { Plain }
-import ./maps { Matrix, Sample, Spatial, sum_over }
+import ./helpers/dense { Plain }
+import ./helpers/maps { Matrix, Sample, Spatial, sum_over }
 
 // A small map, and values that come from the model with two predictors.
 data Case { neighbors: Neighbors, predictors: Matrix, plain: Plain }
@@ -52,24 +52,8 @@ fn case_of(
     dense.times(echoes, List.filled_by(16, i => trend[i] + noise[i]))
   }
 
-  columns = columns_of(sample.weights, predictors, model)
-  Case {
-    neighbors: sample.neighbors,
-    predictors,
-    plain: Plain { weights: sample.weights, values, columns, is_error: model is :error },
-  }
-}
-
-fn columns_of(weights: Matrix, predictors: Matrix, model: Model) -> Matrix {
-  var columns: Matrix = [List.filled(weights.size, 1.0)]
-  for predictor in predictors {
-    columns.push(predictor)
-    if model is :durbin { columns.push(dense.times(weights, predictor)) }
-  }
-
-  isolated = weights.map(row => F64(Int(row.all(weight => weight == 0.0))))
-  if isolated.has(1.0) { columns.push(isolated) }
-  columns
+  plain = Plain(sample.weights, values, predictors, model)
+  Case { neighbors: sample.neighbors, predictors, plain }
 }
 
 // The fit's estimates in the plain version's order. The noise has no standard error.
@@ -143,12 +127,12 @@ fn Case.experiment(self, model: Model, predictor: Size, parameters: [F64]) -> [F
   n = weights.size
   (echoes, _) =
     dense.invert(dense.feedback(weights, if model is :error { 0.0 } else { parameters[0] }))
-  before = predict(echoes, columns_of(weights, @predictors, model), parameters)
+  before = predict(echoes, dense.columns_of(weights, @predictors, model), parameters)
   var changes = [0.0; 3]
   for place in 0..n {
     var raised = copy @predictors
     raised[predictor][place] += 1.0
-    for other, value in predict(echoes, columns_of(weights, raised, model), parameters) {
+    for other, value in predict(echoes, dense.columns_of(weights, raised, model), parameters) {
       change = (value - before[other]) / F64(n)
       changes[if other == place { 0 } else { 1 }] += change
       changes[2] += change

@@ -1,7 +1,7 @@
 // On a two-way map, such as a few classes of pupils, the influence may go further below 0.
 import moran { Link, Model, Neighbors, Weighting }
 import random
-import ./maps
+import ./helpers/maps
 
 const scores = [61.0, 75.0, 68.0, 80.0, 70.0, 58.0, 79.0, 73.0, 66.0, 82.0, 64.0, 77.0]
 const hours: List<F64> = [2.0, 5.0, 4.0, 5.0, 4.0, 1.0, 6.0, 4.0, 3.0, 6.0, 2.0, 6.0]

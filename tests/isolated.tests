@@ -1,7 +1,7 @@
 // Isolated places have an intercept of their own, and no predictor may stand in for it.
 import moran { Estimate, Fit, Link, Model, Neighbors, Weighting }
 import random { Rng }
-import ./maps { floats, show }
+import ./helpers/maps { floats, show }
 
 const celsius = floats([10, 11, 13, 14, 15, 14, 12, 11, 13, 15, 16, 16, 13])
 const width = floats([1, 1, 1, 1, 2, 2, 2, 2, 3, 3, 3, 3, 2])

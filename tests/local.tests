@@ -1,6 +1,6 @@
 import moran { Correction, Evidence, Label, Link, Local, LocalOptions, Neighbors, Weighting }
 import random
-import ./maps { sum_over }
+import ./helpers/maps { sum_over }
 
 fn evidence_of(local: Local, place: Size) -> Evidence {
   local.places[place].evidence else panic("the place has neighbors")

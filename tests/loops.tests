@@ -1,8 +1,8 @@
 // With one-way links, the likelihood can have several peaks and dips below 0.
 import moran { Link, Neighbors, Weighting }
 import random { Rng }
-import ./dense { Plain }
-import ./maps { Matrix, Sample, Spatial }
+import ./helpers/dense { Plain }
+import ./helpers/maps { Sample, Spatial }
 
 fn loop_of(weights: [Int]) -> Neighbors {
   links = List.filled_by(weights.size, from => Link {
@@ -56,13 +56,11 @@ test "on one-way loops, the answer is the most likely influence, and beats the e
   Sample { neighbors, weights } = tangle(weighting, edit rng)
   size = weights.size
   predictor = maps.noise(size, edit rng)
-  var columns: Matrix = [List.filled(size, 1.0), predictor]
-  if model is :durbin { columns.push(dense.times(weights, predictor)) }
 
   edge = -(1.0 - 1e-12) / dense.radius(weights)
   (echoes, _) = dense.invert(dense.feedback(weights, edge * (1.0 - 0.6 * rng.float())))
   values = dense.times(echoes, maps.noise(size, edit rng))
-  plain = Plain { weights, values, columns, is_error: model is :error }
+  plain = Plain(weights, values, [predictor], model)
   heights = List.filled_by(120, step => plain.profile(edge * (1.0 - F64(step) / 60.0)))
   fit = moran.fit(neighbors, values, [predictor], model) catch problem {
     expect problem == :runaway_influence and heights.all(height => height <= heights[0])
@@ -89,7 +87,7 @@ test "on equal loops, a fit is refused exactly when nothing beats the edge" (see
     List.filled_by(size, from => Link { from, to: from / length * length + (from + 1) % length })
   Sample { neighbors, weights } = maps.sample_of(size, links, :average)
   values = List.filled_by(size, place => F64(rng.below(3) + 3 * (place % 2)))
-  plain = Plain { weights, values, columns: [List.filled(size, 1.0)] }
+  plain = Plain(weights, values, [], :lag)
 
   fit = moran.fit(neighbors, values, []) catch problem {
     expect problem == :runaway_influence

@@ -1,6 +1,6 @@
 import moran { Link, Neighbors, Weighting }
 import random
-import ./maps { Matrix, sum_over }
+import ./helpers/maps { Matrix, sum_over }
 
 // Moran's I, as the textbooks write it.
 fn plain_score(weights: Matrix, values: [F64]) -> F64 {

@@ -2,8 +2,8 @@
 import math
 import moran { Link, Model, Neighbors, Weighting }
 import random
-import ./dense
-import ./maps
+import ./helpers/dense
+import ./helpers/maps
 
 test "a duration is a mix of its start and its end, however much larger they are" {
   var rng = random.new(1)

@@ -1,8 +1,8 @@
 // The test of the ordinary model's residuals.
 import moran { Link, Neighbors, ResidualTest, Weighting }
 import random
-import ./dense
-import ./maps { Matrix, Sample, sum_over }
+import ./helpers/dense
+import ./helpers/maps { Matrix, Sample, sum_over }
 
 fn product(a: Matrix, b: Matrix) -> Matrix {
   a.map(row => List.filled_by(b[0].size, j => sum_over(row.size, k => row[k] * b[k][j])))
@@ -36,9 +36,7 @@ test "the score and its moments are the textbook's" (seed: u32, weighting: Weigh
   Sample { neighbors, weights } = maps.random_map(12, 0.1 + 0.5 * rng.float(), weighting, edit rng)
   values = maps.noise(12, edit rng)
   predictors = List.filled_by(rng.below(4), _ => maps.noise(12, edit rng))
-  var columns: Matrix = [List.filled(12, 1.0)] + predictors
-  isolated = List.filled_by(12, place => F64(Int(neighbors.is_isolated(place))))
-  if isolated.has(1.0) { columns.push(isolated) }
+  columns = dense.columns_of(weights, predictors, :ordinary)
 
   (found, plain) =
     (moran.test_residuals(neighbors, values, predictors), textbook(weights, columns, values))

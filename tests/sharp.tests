@@ -1,7 +1,7 @@
 // With very little noise, the best fit can be so near a limit of the range that rounding blurs it.
 import moran { Link, Model, Neighbors }
 import random { Rng }
-import ./maps
+import ./helpers/maps
 
 test "scores that were centered in each class, and then rounded, have a best fit" {
   var rng = random.new(each(0..20))

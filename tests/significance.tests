@@ -1,7 +1,7 @@
 // Whether the local p-values and labels mean what they say.
 import moran { Correction, Link, LocalOptions, Neighbors }
 import random
-import ./maps { sum_over }
+import ./helpers/maps { sum_over }
 
 test "a p-value is that of trying every arrangement which leaves the place's value alone" {
   var rng = random.new(each(0..3))

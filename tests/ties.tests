@@ -1,8 +1,8 @@
 // Rounding never decides between a fit and the edge of its range, or between two peaks.
 import moran { Link, Model, Neighbors, Problem, Weighting }
 import random { Rng }
-import ./dense { Plain }
-import ./maps { Matrix, floats }
+import ./helpers/dense { Plain }
+import ./helpers/maps { Matrix, floats }
 
 fn links_of(ends: [(Int, Int)]) -> List<Link> { ends.map(((from, to)) => Link { from, to }) }
 
@@ -155,14 +155,7 @@ test "on a map with twin peaks, the nearer to 0 is returned however it's stated"
   restated = study.restated(1e3, edit rng).strength(:error)
   expect restated.is_near(strength, 1e-3 * max(1.0, strength.abs()))
 
-  isolated = List.filled_by(size, place => F64(Int(place < 2 or place == size - 1)))
-  plain = Plain {
-    weights: maps.sample_of(size, links, :average).weights,
-    values: study.values,
-    columns: [List.filled(size, 1.0), isolated],
-    is_error: true,
-  }
-
+  plain = Plain(maps.sample_of(size, links, :average).weights, study.values, [], :error)
   nearer_peaks = peak_heights(plain, min(0.98 * strength.abs(), 10.0))
   expect nearer_peaks.all(height => height < plain.profile(strength) - 1e-9)
 }

@@ -1,7 +1,7 @@
 // README.md warns of these. They follow from the methods, so the answers are meant to stay.
 import moran { Link, Model, Neighbors }
 import random
-import ./maps { Matrix }
+import ./helpers/maps { Matrix }
 
 test "where classes have levels of their own, neither the spillover nor the choice is right" {
   var rng = random.new(1), links = List<Link>(), class_of = List<Int>()

@@ -1,7 +1,7 @@
 // Testing only the places on a watch list. The field's numbers came with the requirements.
 import moran { Correction, Link, Local, LocalOptions, Neighbors, Problem }
 import random
-import ./maps
+import ./helpers/maps
 
 const field = [
   9.1, 9.6, 8.2, 5.3, 4.9,

@@ -1,7 +1,7 @@
 // What has to hold of any watch list on any map.
 import moran { Correction, Link, Local, LocalOptions, Neighbors, Weighting }
 import random { Rng }
-import ./maps
+import ./helpers/maps
 
 data Study { neighbors: Neighbors, values: List<F64>, options: LocalOptions, seed: u64 }
 

@@ -1,5 +1,6 @@
 // The regression as the textbooks write it, with full matrices. It shares no code with the package.
 import math { tau }
+import moran { Model }
 import ./maps { Matrix, sum_over }
 
 pub fn times(matrix: Matrix, column: [F64]) -> List<F64> {
@@ -57,7 +58,29 @@ pub fn two_way_limit(weights: Matrix) -> F64 {
 
 // The parameters are the influence, the noise's deviation, and a coefficient for each column. In
 // the error model, the carryover takes the influence's place.
-pub data Plain { weights: Matrix, values: List<F64>, columns: Matrix, is_error: Bool = false }
+pub data Plain { weights: Matrix, values: List<F64>, columns: Matrix, is_error: Bool }
+
+pub fn Plain.new(take weights: Matrix, values: [F64], predictors: Matrix, model: Model) -> Plain {
+  Plain {
+    columns: columns_of(weights, predictors, model),
+    weights,
+    values,
+    is_error: model is :error,
+  }
+}
+
+// The intercept, each predictor and in Durbin its lag, and then any isolated places' intercept.
+pub fn columns_of(weights: Matrix, predictors: Matrix, model: Model) -> Matrix {
+  var columns: Matrix = [List.filled(weights.size, 1.0)]
+  for predictor in predictors {
+    columns.push(predictor)
+    if model is :durbin { columns.push(times(weights, predictor)) }
+  }
+
+  isolated = weights.map(row => F64(Int(row.all(weight => weight == 0.0))))
+  if isolated.has(1.0) { columns.push(isolated) }
+  columns
+}
 
 pub fn Plain.residuals(self, parameters: [F64]) -> List<F64> {
   own_part = times(feedback(@weights, parameters[0]), @values)
