@@ -1,5 +1,6 @@
 import random { Rng }
 import ./neighbors { Link, Neighbors, Weighting }
+import ./rings { one_way_ring }
 
 // A one-way ring with any number of shortcuts. The other places are only linked to and from it.
 fn random_feedback(ring: Size, size: Size, weighting: Weighting, edit rng: Rng) -> Feedback {
@@ -99,8 +100,7 @@ test "a ceiling between close probes is close to the determinant" {
 }
 
 test "beside a lone heaviest loop, each guess at the edge doubles the digits that are right" {
-  ring =
-    Feedback(Neighbors.directed(5, List.filled_by(5, from => Link { from, to: (from + 1) % 5 })))
+  ring = one_way_ring(5)
   expect (probe(ring, each(0.0, -0.5, 0.5)) else panic("it's in range")).just_short_of_edge()
     is none
 

@@ -1,17 +1,11 @@
 import math { pi }
 import ./grid
 import ./neighbors { Link }
+import ./rings { one_way_ring }
 
 fn are_near(a: Jet, b: Jet) -> Bool {
   gap = a - b
   [gap.value, gap.slope, gap.curvature].all(part => part.abs() < 1e-9)
-}
-
-fn one_way_ring(size: Size) -> Feedback {
-  Feedback(Neighbors.directed(size, List.filled_by(size, from => Link {
-    from,
-    to: (from + 1) % size,
-  })))
 }
 
 test "a one-way ring has the determinant and the response of a geometric series" {

@@ -1,13 +1,7 @@
 import math
 import random
 import ./neighbors { Link, Neighbors, Weighting }
-
-fn one_way_ring(size: Size) -> Feedback {
-  Feedback(Neighbors.directed(size, List.filled_by(size, from => Link {
-    from,
-    to: (from + 1) % size,
-  })))
-}
+import ./rings { one_way_ring }
 
 fn ring_likelihood(misfit: Misfit, influence: F64) -> F64 {
   squares = misfit.least + misfit.growth * (influence - misfit.least_at).powi(2)

@@ -75,7 +75,7 @@ test "one class of any size is fitted exactly at the lower limit" {
 
 test "a fit that would only be exact beyond the limit is accepted" {
   // On this ring, the neighbors of this wave have 0.95 times its own values.
-  ring = Neighbors.mutual(20, List.filled_by(20, from => Link { from, to: (from + 1) % 20 }))
+  ring = Neighbors.mutual(20, maps.ring(20))
   wave = List.filled_by(20, place => (F64(place) * 18.0).to_radians().sin())
   expect moran.fit(ring, wave, [], :error).carryover is some(found) and 0.9 < found.value < 1.0
 }
@@ -102,7 +102,7 @@ test "without loops, a likelihood that levels off or is level all the way is ref
   expect moran.fit(followers, [3.0, 1.0, 4.0, 1.0, 5.0], [], :error) fails :runaway_influence
 
   // Here it rises toward -3.7141 as the carryover grows, and only touches that height at 2.
-  links = [(1, 0), (2, 1), (3, 0), (3, 1)].map(((from, to)) => Link { from, to })
+  links = maps.links_of([(1, 0), (2, 1), (3, 0), (3, 1)])
   expect moran.fit(
     Neighbors.directed(4, links),
     [0.0, 1.0, 0.0, 2.0],

@@ -116,10 +116,7 @@ test "none is chosen if a model is exact" {
 }
 
 test "none is chosen if a model runs away" {
-  weights = floats([4, 1, 2, 4, 4, 4, 4])
-  links = List.filled_by(7, from => Link { from, to: (from + 1) % 7, weight: weights[from] })
-  found =
-    moran.compare(Neighbors.directed(7, links, :as_given), floats([4, 0, -10, 1, -5, 4, -4]), [])
+  found = moran.compare(maps.loop_of([4, 1, 2, 4, 4, 4, 4]), floats([4, 0, -10, 1, -5, 4, -4]), [])
   expect found.candidates[1].outcome is :fitted(rating)
     and rating.fit.carryover is some(carryover)
     and show([carryover.value, rating.fit.log_likelihood]) == "-0.2167 -19.5555"

@@ -1,14 +1,8 @@
 // What has to hold of a comparison on any map.
-import moran { Comparison, Link, Model, Neighbors, Weighting }
+import moran { Comparison, Model, Neighbors, Weighting }
 import random { Rng }
 import ./helpers/maps
-
-data Study {
-  links: List<Link>,
-  neighbors: Neighbors,
-  values: List<F64>,
-  predictors: List<List<F64>>,
-}
+import ./helpers/studies { Study }
 
 type Shape = two_way | one_way | without_loops
 
@@ -28,12 +22,7 @@ fn random_study(shape: Shape, weighting: Weighting, edit rng: Rng) -> Study {
   })
 
   values = columns.remove(0)
-  Study {
-    neighbors: Neighbors.directed(size, links, weighting),
-    links,
-    values,
-    predictors: columns,
-  }
+  Study { links, values, predictors: columns, weighting }
 }
 
 test "a comparison has what each model gives alone, and never chooses a refused one" (
@@ -42,9 +31,10 @@ test "a comparison has what each model gives alone, and never chooses a refused 
   weighting: Weighting,
 ) {
   var rng = random.new(seed)
-  Study { neighbors, values, predictors, .. } = random_study(shape, weighting, edit rng)
-  found = moran.compare(neighbors, values, predictors) catch problem {
-    expect moran.fit(neighbors, values, predictors, :ordinary) fails same and same == problem
+  study = random_study(shape, weighting, edit rng)
+  (neighbors, values, predictors) = (study.neighbors(), study.values, study.predictors)
+  found = study.compare() catch problem {
+    expect study.fit(:ordinary) fails same and same == problem
     expect moran.test_residuals(neighbors, values, predictors) fails same and same == problem
     return
   }
@@ -54,11 +44,11 @@ test "a comparison has what each model gives alone, and never chooses a refused 
     model = candidate.model
     match candidate.outcome {
       :fitted(rating) => {
-        expect rating.fit == moran.fit(neighbors, values, predictors, model)
+        expect rating.fit == study.fit(model)
         if found.chosen == model { expect found.chosen_fit() == rating.fit }
       }
       :refused(problem) => {
-        expect moran.fit(neighbors, values, predictors, model) fails same and same == problem
+        expect study.fit(model) fails same and same == problem
         expect model != :ordinary and found.chosen != model
       }
     }
@@ -77,11 +67,12 @@ test "no model is less likely than one that it contains" (
   weighting: Weighting,
 ) {
   var rng = random.new(seed)
-  Study { links, neighbors, values, predictors } = random_study(shape, weighting, edit rng)
-  found = moran.compare(neighbors, values, predictors) catch _ { return }
+  study = random_study(shape, weighting, edit rng)
+  neighbors = study.neighbors()
+  found = study.compare() catch _ { return }
   expect Model.all.all(model => is_no_less_likely(found, model, :ordinary))
   expect is_no_less_likely(found, :durbin, :lag)
-  if weighting is :average and not links.any(link => neighbors.is_isolated(link.to)) {
+  if weighting is :average and not study.links.any(link => neighbors.is_isolated(link.to)) {
     expect is_no_less_likely(found, :durbin, :error)
   }
 }

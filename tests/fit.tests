@@ -1,6 +1,7 @@
 import moran { Estimate, Fit, Link, Model, Neighbors, Weighting }
 import random { Rng }
 import ./helpers/dense { Plain }
+import ./helpers/fits { strength_of }
 import ./helpers/maps { Matrix, Sample, Spatial, sum_over }
 
 // A small map, and values that come from the model with two predictors.
@@ -59,7 +60,7 @@ fn case_of(
 // The fit's estimates in the plain version's order. The noise has no standard error.
 fn estimates_of(fit: Fit) -> List<Estimate> {
   var all: List<Estimate> = [
-    fit.carryover else fit.influence,
+    strength_of(fit),
     Estimate { value: fit.noise, standard_error: 0.0 },
     fit.intercept,
   ]
@@ -217,7 +218,7 @@ test "a two-way map gets the most likely influence in its whole range, and the r
   case.expect_effects(model, fit)
 
   (low, high) = (dense.two_way_limit(case.plain.weights), 1.0 / dense.radius(case.plain.weights))
-  expect low < (fit.carryover else fit.influence).value < high
+  expect low < strength_of(fit).value < high
   for step in 1..40 {
     expect fit.log_likelihood >= case.plain.profile(low + (high - low) * F64(step) / 40.0) - 1e-9
   }

@@ -1,6 +1,7 @@
 // On a two-way map, such as a few classes of pupils, the influence may go further below 0.
 import moran { Link, Model, Neighbors, Weighting }
 import random
+import ./helpers/fits { strength_of }
 import ./helpers/maps
 
 const scores = [61.0, 75.0, 68.0, 80.0, 70.0, 58.0, 79.0, 73.0, 66.0, 82.0, 64.0, 77.0]
@@ -60,7 +61,7 @@ test "a study of a few classes of 30 is never refused" (
   values = predictor.map(x => x + rng.normal())
   classes = Neighbors.mutual(30 * count, maps.classes(count, 30), weighting)
   fit = moran.fit(classes, values, [predictor], model)
-  influence = (fit.carryover else fit.influence).value
+  influence = strength_of(fit).value
   unit = if weighting is :average { 1.0 } else { 29.0 }
   expect -29.0 < influence * unit < 1.0
 }

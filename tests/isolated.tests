@@ -1,6 +1,7 @@
 // Isolated places have an intercept of their own, and no predictor may stand in for it.
 import moran { Estimate, Fit, Link, Model, Neighbors, Weighting }
 import random { Rng }
+import ./helpers/fits { strength_of }
 import ./helpers/maps { floats, show }
 
 const celsius = floats([10, 11, 13, 14, 15, 14, 12, 11, 13, 15, 16, 16, 13])
@@ -130,6 +131,6 @@ test "with averaged weights, it doesn't matter where the values or a predictor h
 }
 
 fn findings(fit: Fit) -> List<Estimate> {
-  [fit.carryover else fit.influence]
+  [strength_of(fit)]
     + fit.effects.flat_map(effects => [effects.direct, effects.spillover, effects.total])
 }

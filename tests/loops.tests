@@ -2,17 +2,8 @@
 import moran { Link, Neighbors, Weighting }
 import random { Rng }
 import ./helpers/dense { Plain }
-import ./helpers/maps { Sample, Spatial }
-
-fn loop_of(weights: [Int]) -> Neighbors {
-  links = List.filled_by(weights.size, from => Link {
-    from,
-    to: (from + 1) % weights.size,
-    weight: F64(weights[from]),
-  })
-
-  Neighbors.directed(weights.size, links, :as_given)
-}
+import ./helpers/fits { strength_of }
+import ./helpers/maps { Sample, Spatial, loop_of }
 
 test "a shallow peak is the answer if it's more likely than the edge" {
   values = [4, -1, -1, 1, -4, 4, 0, 3, -5].map(value => F64(value))
@@ -67,7 +58,7 @@ test "on one-way loops, the answer is the most likely influence, and beats the e
     return
   }
 
-  strength = (fit.carryover else fit.influence).value
+  strength = strength_of(fit).value
   expect strength.abs() < -edge and fit.log_likelihood > heights[0] + 1e-12
   expect fit.log_likelihood.is_near(plain.profile(strength), 1e-8)
   expect heights.all(height => height <= fit.log_likelihood + 1e-9)

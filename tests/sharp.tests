@@ -1,6 +1,7 @@
 // With very little noise, the best fit can be so near a limit of the range that rounding blurs it.
 import moran { Link, Model, Neighbors }
 import random { Rng }
+import ./helpers/fits { strength_of }
 import ./helpers/maps
 
 test "scores that were centered in each class, and then rounded, have a best fit" {
@@ -41,5 +42,5 @@ test "a best fit is found however near it is to a limit where the determinant is
   })
 
   fit = moran.fit(neighbors, values, [], each(Model.lag, Model.error))
-  expect 0.0 < 1.0 - (fit.carryover else fit.influence).value / limit < 100.0 * blur
+  expect 0.0 < 1.0 - strength_of(fit).value / limit < 100.0 * blur
 }

@@ -28,7 +28,7 @@ test "a p-value is that of trying every arrangement which leaves the place's val
 test "every place of a larger map holds its own value, wherever it falls in a batch" {
   set_time_limit(120s)
   var rng = random.new(1)
-  ring = Neighbors.directed(130, List.filled_by(130, from => Link { from, to: (from + 1) % 130 }))
+  ring = Neighbors.directed(130, maps.ring(130))
   options = LocalOptions { enough_matches: 200, reshuffles: 1_000_000 }
   for place in 0..130 {
     values = List.filled_by(130, at => F64(Int(at == place or at == (place + 1) % 130)))

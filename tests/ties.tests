@@ -1,14 +1,9 @@
 // Rounding never decides between a fit and the edge of its range, or between two peaks.
-import moran { Link, Model, Neighbors, Problem, Weighting }
+import moran { Link, Model, Neighbors }
 import random { Rng }
 import ./helpers/dense { Plain }
-import ./helpers/maps { Matrix, floats }
-
-fn links_of(ends: [(Int, Int)]) -> List<Link> { ends.map(((from, to)) => Link { from, to }) }
-
-fn weighted(links: [(Int, Int, Int)]) -> List<Link> {
-  links.map(((from, to, weight)) => Link { from, to, weight: F64(weight) })
-}
+import ./helpers/maps { floats, links_of, weighted }
+import ./helpers/studies { Study }
 
 test "a carryover that's only as likely as the level far out is refused" {
   people = Neighbors.directed(6, links_of([(0, 1), (2, 0), (3, 0), (3, 1), (4, 0), (5, 0)]))
@@ -23,19 +18,6 @@ test "the rounding of kelvins doesn't pass for a peak far out" {
   zero = each(0.0, 273.15)
   values = floats([2, 0, 1, 0, 2]).map(tenths => tenths * 0.1 + zero)
   expect moran.fit(Neighbors.directed(5, links), values, [], :error) fails :runaway_influence
-}
-
-data Study {
-  links: List<Link>,
-  values: List<F64>,
-  predictors: Matrix = [],
-  weighting: Weighting = :average,
-}
-
-// The influence or the carryover.
-fn Study.strength(self, model: Model) -> F64 fails Problem {
-  fit = moran.fit(Neighbors.directed(@values.size, @links, @weighting), @values, @predictors, model)
-  (fit.carryover else fit.influence).value
 }
 
 // The same study in other units, from other zeros, and with its places in another order. Each zero
@@ -155,7 +137,7 @@ test "on a map with twin peaks, the nearer to 0 is returned however it's stated"
   restated = study.restated(1e3, edit rng).strength(:error)
   expect restated.is_near(strength, 1e-3 * max(1.0, strength.abs()))
 
-  plain = Plain(maps.sample_of(size, links, :average).weights, study.values, [], :error)
+  plain = study.plain(:error)
   nearer_peaks = peak_heights(plain, min(0.98 * strength.abs(), 10.0))
   expect nearer_peaks.all(height => height < plain.profile(strength) - 1e-9)
 }

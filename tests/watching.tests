@@ -3,12 +3,12 @@ import moran { Correction, Link, Local, LocalOptions, Neighbors, Weighting }
 import random { Rng }
 import ./helpers/maps
 
-data Study { neighbors: Neighbors, values: List<F64>, options: LocalOptions, seed: u64 }
+data LocalCall { neighbors: Neighbors, values: List<F64>, options: LocalOptions, seed: u64 }
 
 // Maps of over 64 places have several to a batch. The level is high so that many are declared.
-fn random_study(weighting: Weighting, correction: Correction, edit rng: Rng) -> Study {
+fn random_call(weighting: Weighting, correction: Correction, edit rng: Rng) -> LocalCall {
   size = rng.between(2, if rng.chance(0.1) { 140 } else { 12 })
-  Study {
+  LocalCall {
     neighbors: maps.random_map(size, 1.5 / F64(size), weighting, edit rng).neighbors,
     values: maps.noise(size, edit rng).map(x => (2.0 * x).round()),
     options: LocalOptions { level: 0.8, correction, enough_matches: 2, reshuffles: 4 },
@@ -16,12 +16,12 @@ fn random_study(weighting: Weighting, correction: Correction, edit rng: Rng) -> 
   }
 }
 
-fn Study.label(self, watch_list: [Int]?) -> Local {
+fn LocalCall.label(self, watch_list: [Int]?) -> Local {
   var rng = random.new(@seed)
   moran.local(@neighbors, @values, edit rng, @options, watch_list)
 }
 
-fn Study.random_list(self, edit rng: Rng) -> List<Int> {
+fn LocalCall.random_list(self, edit rng: Rng) -> List<Int> {
   List.filled_by(rng.below(@values.size + 1), _ => rng.below(@values.size))
 }
 
@@ -31,9 +31,9 @@ test "just the listed places are tested, with the scores that they have anyway" 
   correction: Correction,
 ) {
   var rng = random.new(seed)
-  study = random_study(weighting, correction, edit rng)
-  list = study.random_list(edit rng)
-  (whole, watched) = (study.label(none), study.label(list))
+  call = random_call(weighting, correction, edit rng)
+  list = call.random_list(edit rng)
+  (whole, watched) = (call.label(none), call.label(list))
   expect watched.isolated == whole.isolated and watched.places.size == whole.places.size
 
   for number, place in watched.places {
@@ -56,20 +56,20 @@ test "order and repeats don't matter, and listing every place is giving no list"
   correction: Correction,
 ) {
   var rng = random.new(seed)
-  study = random_study(weighting, correction, edit rng)
-  list = study.random_list(edit rng)
-  expect study.label(list) == study.label(Set.of(list).keys().sorted())
+  call = random_call(weighting, correction, edit rng)
+  list = call.random_list(edit rng)
+  expect call.label(list) == call.label(Set.of(list).keys().sorted())
 
-  var everywhere = list + List.filled_by(study.values.size, place => place)
+  var everywhere = list + List.filled_by(call.values.size, place => place)
   rng.shuffle(edit everywhere)
-  expect study.label(everywhere) == study.label(none)
+  expect call.label(everywhere) == call.label(none)
 }
 
 test "values off the list are still dealt to a listed place's neighbors" {
   // Only one of the other 129 values is high, and neither it nor any of the low ones is listed.
   var rng = random.new(1)
   values = List.filled_by(130, place => F64(Int(place == 70 or place == 71)))
-  ring = Neighbors.directed(130, List.filled_by(130, from => Link { from, to: (from + 1) % 130 }))
+  ring = Neighbors.directed(130, maps.ring(130))
   options = LocalOptions { enough_matches: 2_500, reshuffles: 1_000_000 }
   local = moran.local(ring, values, edit rng, options, [70])
 

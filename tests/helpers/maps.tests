@@ -42,8 +42,30 @@ pub fn random_pairs(size: Size, density: F64, edit rng: Rng) -> List<Link> {
   pairs
 }
 
+pub fn links_of(ends: [(Int, Int)]) -> List<Link> { ends.map(((from, to)) => Link { from, to }) }
+
+pub fn weighted(links: [(Int, Int, Int)]) -> List<Link> {
+  links.map(((from, to, weight)) => Link { from, to, weight: F64(weight) })
+}
+
 pub fn both_ways(pairs: [Link]) -> List<Link> {
   pairs.flat_map(link => [link, Link { ..link, from: link.to, to: link.from }])
+}
+
+// Links each place to the next, and the last to the first.
+pub fn ring(size: Size) -> List<Link> {
+  List.filled_by(size, from => Link { from, to: (from + 1) % size })
+}
+
+// A one-way ring with these weights, as given.
+pub fn loop_of(weights: [Int]) -> Neighbors {
+  links = List.filled_by(weights.size, from => Link {
+    from,
+    to: (from + 1) % weights.size,
+    weight: F64(weights[from]),
+  })
+
+  Neighbors.directed(weights.size, links, :as_given)
 }
 
 // Links each pair within a class, from both ends.
@@ -59,6 +81,13 @@ pub fn classes(count: Size, size: Size) -> List<Link> {
 }
 
 pub fn sample_of(size: Size, links: [Link], weighting: Weighting) -> Sample {
+  Sample {
+    neighbors: Neighbors.directed(size, links, weighting),
+    weights: weights_of(size, links, weighting),
+  }
+}
+
+pub fn weights_of(size: Size, links: [Link], weighting: Weighting) -> Matrix {
   var weights = List.filled(size, List.filled(size, 0.0))
   for link in links { weights[link.from][link.to] = link.weight }
   for edit row in weights {
@@ -66,7 +95,7 @@ pub fn sample_of(size: Size, links: [Link], weighting: Weighting) -> Sample {
     if weighting is :average and total > 0.0 { row = row.map(weight => weight / total) }
   }
 
-  Sample { neighbors: Neighbors.directed(size, links, weighting), weights }
+  weights
 }
 
 pub fn floats(numbers: [Int]) -> List<F64> { numbers.map(number => F64(number)) }
