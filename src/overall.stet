@@ -1,7 +1,7 @@
 // Moran's I for the whole map, and how it compares with reshuffles of all the values.
 import math
 import parallel
-import random { Rng }
+import random
 import ./neighbors { Neighbors }
 import ./problem { Problem }
 import ./values { are_all_equal, check, standardize, tie }

@@ -1,5 +1,5 @@
 // Worked examples of telling spillover from shared noise. Their numbers came with the requirements.
-import moran { Comparison, Estimate, Link, Model, Neighbors, ResidualTest }
+import moran { Comparison, Estimate, Model, Neighbors, ResidualTest }
 import ./helpers/maps { floats, show }
 
 const harvest = floats([31, 34, 33, 32, 35, 24, 23, 25, 29, 29, 21, 21, 25, 32, 22, 20])

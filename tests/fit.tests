@@ -1,82 +1,14 @@
 import moran { Estimate, Fit, Link, Model, Neighbors, Weighting }
-import random { Rng }
-import ./helpers/dense { Plain }
-import ./helpers/fits { strength_of }
+import random
+import ./helpers/dense
+import ./helpers/fits { estimates_of, expect_no_spillover, strength_of }
 import ./helpers/maps { Matrix, Sample, Spatial, sum_over }
-
-// A small map, and values that come from the model with two predictors.
-data Case { neighbors: Neighbors, predictors: Matrix, plain: Plain }
-
-fn random_case(seed: Int, weighting: Weighting, model: Model) -> Case {
-  var rng = random.new(seed)
-  sample = maps.random_map(16, 0.15, weighting, edit rng)
-  predictors: Matrix = [maps.noise(16, edit rng), maps.noise(16, edit rng)]
-  influence = (rng.float() - 0.4) * if weighting is :average { 1.0 } else { 0.1 }
-  case_of(sample, predictors, influence, model, edit rng)
-}
-
-// The influence is this share of the way from where the echoes stop fading to the lower limit.
-fn two_way_case(seed: Int, weighting: Weighting, model: Model, share: F64) -> Case {
-  var rng = random.new(seed)
-  links = maps.both_ways(maps.random_pairs(16, 0.3 + 0.5 * rng.float(), edit rng))
-  sample = maps.sample_of(16, links, weighting)
-  predictors: Matrix = [maps.noise(16, edit rng), maps.noise(16, edit rng)]
-  influence =
-    share * dense.two_way_limit(sample.weights) - (1.0 - share) / dense.radius(sample.weights)
-  case_of(sample, predictors, influence, model, edit rng)
-}
-
-// The first five are one-way maps. The rest are two-way, with echoes that don't fade.
-fn fixed_case(number: Int, weighting: Weighting, model: Model) -> Case {
-  if number < 5 {
-    // Map 4's best carryover is at the edge, so the error model takes the next five.
-    random_case(if model is :error { number + 5 } else { number }, weighting, model)
-  } else {
-    two_way_case(number, weighting, model, 0.5)
-  }
-}
-
-fn case_of(
-  sample: Sample,
-  take predictors: Matrix,
-  influence: F64,
-  model: Model,
-  edit rng: Rng,
-) -> Case {
-  trend = List.filled_by(16, i => 1.0 + 2.0 * predictors[0][i] - predictors[1][i])
-  noise = maps.noise(16, edit rng).map(item => 0.3 * item)
-  (echoes, _) = dense.invert(dense.feedback(sample.weights, influence))
-  values = if model is :error {
-    disturbances = dense.times(echoes, noise)
-    List.filled_by(16, i => trend[i] + disturbances[i])
-  } else {
-    dense.times(echoes, List.filled_by(16, i => trend[i] + noise[i]))
-  }
-
-  plain = Plain(sample.weights, values, predictors, model)
-  Case { neighbors: sample.neighbors, predictors, plain }
-}
-
-// The fit's estimates in the plain version's order. The noise has no standard error.
-fn estimates_of(fit: Fit) -> List<Estimate> {
-  var all: List<Estimate> = [
-    strength_of(fit),
-    Estimate { value: fit.noise, standard_error: 0.0 },
-    fit.intercept,
-  ]
-  for effects in fit.effects {
-    all.push(effects.coefficient)
-    if effects.neighbor_coefficient is some(estimate) { all.push(estimate) }
-  }
-
-  if fit.isolated_offset is some(estimate) { all.push(estimate) }
-  all
-}
+import ./helpers/studies { Study, grid_values }
 
 test "the fit is a peak of the textbook's likelihood, whose curvature gives its errors" {
   model = each(Model.error, Model.lag, Model.durbin)
-  Case { neighbors, predictors, plain } = fixed_case(each(0..7), each(Weighting.all), model)
-  fit = moran.fit(neighbors, plain.values, predictors, model)
+  study = studies.numbered(each(0..7), each(Weighting.all), model)
+  (fit, plain) = (study.fit(model), study.plain(model))
   estimates = estimates_of(fit)
   parameters = estimates.map(estimate => estimate.value)
 
@@ -95,8 +27,8 @@ test "the fit is a peak of the textbook's likelihood, whose curvature gives its 
 }
 
 test "the ordinary model is least squares, and has no spillover" (seed: u32, weighting: Weighting) {
-  Case { neighbors, predictors, plain } = random_case(seed, weighting, :ordinary)
-  fit = moran.fit(neighbors, plain.values, predictors, :ordinary)
+  study = studies.one_way(seed, weighting, :ordinary)
+  (fit, plain) = (study.fit(:ordinary), study.plain(:ordinary))
   (estimates, best) = (estimates_of(fit), plain.best_at(0.0))
   expect estimates.size == best.size and fit.noise.is_near(best[1], 1e-10)
   expect fit.log_likelihood.is_near(plain.profile(0.0), 1e-9)
@@ -113,18 +45,10 @@ test "the ordinary model is least squares, and has no spillover" (seed: u32, wei
   expect_no_spillover(fit)
 }
 
-fn expect_no_spillover(fit: Fit) {
-  for estimate in [fit.influence] + fit.effects.map(effects => effects.spillover) {
-    expect estimate == Estimate { value: 0.0, standard_error: 0.0 } and estimate.p_value() == 1.0
-  }
-
-  expect fit.effects.all(one => one.direct == one.coefficient and one.total == one.coefficient)
-}
-
 // Raises a predictor by 1 at each place in turn. Returns the mean change in what the model predicts
 // at that place, at all the others, and everywhere.
-fn Case.experiment(self, model: Model, predictor: Size, parameters: [F64]) -> [F64; 3] {
-  weights = @plain.weights
+fn Study.experiment(self, model: Model, predictor: Size, parameters: [F64]) -> [F64; 3] {
+  weights = maps.weights_of(@values.size, @links, @weighting)
   n = weights.size
   (echoes, _) =
     dense.invert(dense.feedback(weights, if model is :error { 0.0 } else { parameters[0] }))
@@ -153,16 +77,16 @@ fn predict(echoes: Matrix, columns: Matrix, parameters: [F64]) -> List<F64> {
 
 test "the effects are what happens in the fitted model when a predictor is raised" {
   model = each(Model.error, Model.lag, Model.durbin)
-  case = fixed_case(each(0..7), each(Weighting.all), model)
-  fit = moran.fit(case.neighbors, case.plain.values, case.predictors, model)
+  study = studies.numbered(each(0..7), each(Weighting.all), model)
+  fit = study.fit(model)
   parameters = estimates_of(fit).map(estimate => estimate.value)
-  covariance = case.plain.covariance(parameters)
+  covariance = study.plain(model).covariance(parameters)
 
   for predictor, effects in fit.effects {
     for kind, estimate in [effects.direct, effects.spillover, effects.total] {
-      expect estimate.value.is_near(case.experiment(model, predictor, parameters)[kind], 1e-10)
+      expect estimate.value.is_near(study.experiment(model, predictor, parameters)[kind], 1e-10)
 
-      slopes = dense.gradient(parameters, near => case.experiment(model, predictor, near)[kind])
+      slopes = dense.gradient(parameters, near => study.experiment(model, predictor, near)[kind])
       spread = dense.times(covariance, slopes)
       variance = sum_over(slopes.size, k => slopes[k] * spread[k])
       expect estimate.standard_error.is_near(variance.sqrt(), 1e-4 * variance.sqrt())
@@ -175,33 +99,25 @@ test "the effects are right on any map that has a fit" (
   weighting: Weighting,
   model: Spatial,
 ) {
-  case = random_case(seed, weighting, model)
-  fit = moran.fit(case.neighbors, case.plain.values, case.predictors, model) catch problem {
-    expect problem == :runaway_influence and case.is_best_at_edge()
+  study = studies.one_way(seed, weighting, model)
+  fit = study.fit(model) catch problem {
+    expect problem == :runaway_influence and study.is_best_at_edge(model)
     return
   }
 
-  case.expect_effects(model, fit)
-}
-
-fn Case.is_best_at_edge(self) -> Bool {
-  edge = -(1.0 - 1e-9) / dense.radius(@plain.weights)
-  heights = List.filled_by(40, step => @plain.profile(edge * (1.0 - F64(step) / 20.0)))
-  heights.all(height => height <= heights[0])
+  study.expect_effects(model, fit)
 }
 
 test "a carryover is refused if it's most likely at the edge" {
-  case = random_case(4, :as_given, :error)
-  expect case.is_best_at_edge()
-  expect moran.fit(
-    case.neighbors, case.plain.values, case.predictors, :error,
-  ) fails :runaway_influence
+  study = studies.one_way(4, :as_given, :error)
+  expect study.is_best_at_edge(:error)
+  expect study.fit(:error) fails :runaway_influence
 }
 
-fn Case.expect_effects(self, model: Model, fit: Fit) {
+fn Study.expect_effects(self, model: Model, fit: Fit) {
   if model is :error { expect_no_spillover(fit) }
   parameters = estimates_of(fit).map(estimate => estimate.value)
-  expect fit.log_likelihood.is_near(@plain.log_likelihood(parameters), 1e-8)
+  expect fit.log_likelihood.is_near(@plain(model).log_likelihood(parameters), 1e-8)
   for kind, estimate in [fit.effects[1].direct, fit.effects[1].spillover, fit.effects[1].total] {
     expected = @experiment(model, 1, parameters)[kind]
     expect estimate.value.is_near(expected, 1e-8 * max(1.0, expected.abs()))
@@ -213,14 +129,15 @@ test "a two-way map gets the most likely influence in its whole range, and the r
   weighting: Weighting,
   model: Spatial,
 ) {
-  case = two_way_case(seed, weighting, model, each(-1.0, 0.5, 0.99, 1.2))
-  fit = moran.fit(case.neighbors, case.plain.values, case.predictors, model)
-  case.expect_effects(model, fit)
+  study = studies.two_way(seed, weighting, model, each(-1.0, 0.5, 0.99, 1.2))
+  fit = study.fit(model)
+  study.expect_effects(model, fit)
 
-  (low, high) = (dense.two_way_limit(case.plain.weights), 1.0 / dense.radius(case.plain.weights))
+  plain = study.plain(model)
+  (low, high) = (dense.two_way_limit(plain.weights), 1.0 / dense.radius(plain.weights))
   expect low < strength_of(fit).value < high
   for step in 1..40 {
-    expect fit.log_likelihood >= case.plain.profile(low + (high - low) * F64(step) / 40.0) - 1e-9
+    expect fit.log_likelihood >= plain.profile(low + (high - low) * F64(step) / 40.0) - 1e-9
   }
 }
 
@@ -229,26 +146,6 @@ test "where influence can't come back, as down a river, it may be more than 1" {
   for place in 0..100 { values[place] += 30.0 * values[place + 100] }
   links = List.filled_by(100, from => Link { from, to: from + 100 })
   expect moran.fit(Neighbors.directed(200, links), values, []).influence.value.is_near(30.0, 0.4)
-}
-
-// Draws values from the lag model on a grid, by letting the echoes die away.
-fn grid_values(side: Size, influence: F64, predictor: [F64], edit rng: Rng) -> List<F64> {
-  links = moran.grid_links(side, side)
-  var degrees = List.filled(predictor.size, 0.0)
-  for link in links { degrees[link.from] += 1.0 }
-
-  pushes = predictor.map(x => 1.0 + 2.0 * x + rng.normal())
-  var values = copy pushes
-  for _ in 0..30 {
-    var next = copy pushes
-    for link in links {
-      next[link.from] += influence * values[link.to] / degrees[link.from]
-    }
-
-    values = next
-  }
-
-  values
 }
 
 test "the truth is within two standard errors about 95 times in 100" {

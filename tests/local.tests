@@ -1,4 +1,4 @@
-import moran { Correction, Evidence, Label, Link, Local, LocalOptions, Neighbors, Weighting }
+import moran { Evidence, Label, Link, Local, LocalOptions, Neighbors, Weighting }
 import random
 import ./helpers/maps { sum_over }
 

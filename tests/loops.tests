@@ -1,5 +1,5 @@
 // With one-way links, the likelihood can have several peaks and dips below 0.
-import moran { Link, Neighbors, Weighting }
+import moran { Link, Weighting }
 import random { Rng }
 import ./helpers/dense { Plain }
 import ./helpers/fits { strength_of }

@@ -1,5 +1,5 @@
 // What has to hold of any watch list on any map.
-import moran { Correction, Link, Local, LocalOptions, Neighbors, Weighting }
+import moran { Correction, Local, LocalOptions, Neighbors, Weighting }
 import random { Rng }
 import ./helpers/maps
 

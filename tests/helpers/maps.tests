@@ -13,8 +13,12 @@ pub fn grid(side: Size, contact: moran.Contact = :sides) -> Neighbors {
   Neighbors.mutual(side * side, moran.grid_links(side, side, contact))
 }
 
-// One-way links of uneven weights. Place 0 always has a neighbor, and the others may not.
 pub fn random_map(size: Size, density: F64, weighting: Weighting, edit rng: Rng) -> Sample {
+  sample_of(size, random_links(size, density, edit rng), weighting)
+}
+
+// One-way links of uneven weights. Place 0 always has a neighbor, and the others may not.
+pub fn random_links(size: Size, density: F64, edit rng: Rng) -> List<Link> {
   var links = List<Link>()
   for from in 0..size {
     for to in 0..size {
@@ -25,7 +29,7 @@ pub fn random_map(size: Size, density: F64, weighting: Weighting, edit rng: Rng)
   }
 
   rng.shuffle(edit links)
-  sample_of(size, links, weighting)
+  links
 }
 
 // Links of uneven weights, each listed from one end. Places 0 and 1 are always a pair.
