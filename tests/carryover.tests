@@ -3,6 +3,7 @@ import moran { Link, Neighbors, Weighting }
 import random
 import ./helpers/dense { Plain }
 import ./helpers/maps { Sample }
+import ./helpers/studies
 
 // A second peak is likeliest with few places to spare.
 test "on a small two-way map, the highest peak is returned" (seed: u32, weighting: Weighting) {
@@ -95,6 +96,12 @@ test "down a river, the carryover may be far from 0" {
   river = Neighbors.directed(200, List.filled_by(100, from => Link { from, to: from + 100 }))
   expect moran.fit(river, values, [], :error).carryover is some(found)
     and found.value.is_near(truth, 0.4)
+}
+
+test "a carryover is refused if it's most likely at the edge" {
+  study = studies.one_way(4, :as_given, :error)
+  expect study.is_best_at_edge(:error)
+  expect study.fit(:error) fails :runaway_influence
 }
 
 test "without loops, a likelihood that levels off or is level all the way is refused as runaway" {

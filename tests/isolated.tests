@@ -3,6 +3,7 @@ import moran { Estimate, Fit, Link, Model, Neighbors, Weighting }
 import random { Rng }
 import ./helpers/fits { strength_of }
 import ./helpers/maps { floats, show }
+import ./helpers/studies { grid_values }
 
 const celsius = floats([10, 11, 13, 14, 15, 14, 12, 11, 13, 15, 16, 16, 13])
 const width = floats([1, 1, 1, 1, 2, 2, 2, 2, 3, 3, 3, 3, 2])
@@ -14,6 +15,23 @@ fn streets(weighting: Weighting = :average) -> Neighbors {
 }
 
 fn plus(numbers: [F64], amount: F64) -> List<F64> { numbers.map(number => number + amount) }
+
+test "an island doesn't change the influence, wherever the values have their zero" {
+  var rng = random.new(1)
+  predictor = maps.noise(36, edit rng)
+  values = grid_values(6, 0.6, predictor, edit rng)
+  mainland = moran.fit(maps.grid(6), values, [predictor])
+  expect mainland.isolated_offset is none
+
+  neighbors = Neighbors.mutual(37, moran.grid_links(6, 6))
+  kelvins = (values + [2.0]).map(value => value + 273.15)
+  fit = moran.fit(neighbors, kelvins, [predictor + [0.0]])
+  expect fit.influence.value.is_near(mainland.influence.value, 0.01)
+  expect fit.isolated_offset is not none
+
+  mark = List.filled(36, 0.0) + [1.0]
+  expect moran.fit(neighbors, kelvins, [predictor + [0.0], mark]) fails :redundant_predictor(1)
+}
 
 test "a lone house doesn't let Durbin tell a street's width from the neighbors'" {
   (values, widths) = (plus(celsius, each(0.0, 273.15)), plus(width, each(0.0, 10.0)))

@@ -1,5 +1,5 @@
 // With one-way links, the likelihood can have several peaks and dips below 0.
-import moran { Link, Weighting }
+import moran { Link, Neighbors, Weighting }
 import random { Rng }
 import ./helpers/dense { Plain }
 import ./helpers/fits { strength_of }
@@ -90,4 +90,11 @@ test "on equal loops, a fit is refused exactly when nothing beats the edge" (see
   }
 
   expect fit.log_likelihood > plain.profile(-1.0) + 1e-12
+}
+
+test "where influence can't come back, as down a river, it may be more than 1" {
+  var rng = random.new(1), values = maps.noise(200, edit rng)
+  for place in 0..100 { values[place] += 30.0 * values[place + 100] }
+  links = List.filled_by(100, from => Link { from, to: from + 100 })
+  expect moran.fit(Neighbors.directed(200, links), values, []).influence.value.is_near(30.0, 0.4)
 }
