@@ -2,8 +2,18 @@
 import moran { Link, Neighbors, Weighting }
 import random
 import ./helpers/dense { Plain }
-import ./helpers/maps { Sample }
+import ./helpers/field { fertilizer, field, harvest }
+import ./helpers/fits { with_error }
+import ./helpers/maps { Sample, show }
 import ./helpers/studies
+
+test "the harvest's neighbors share their noise" {
+  fit = moran.fit(field(), harvest, [fertilizer], :error)
+  expect fit.carryover.map(with_error) == "0.8522 0.1198"
+  expect with_error(fit.effects[0].coefficient) == "1.8609 0.1724"
+  expect show([fit.intercept.value, fit.noise, fit.residuals[0], fit.log_likelihood])
+    == "23.3382 1.3484 0.4963 -30.3231"
+}
 
 // A second peak is likeliest with few places to spare.
 test "on a small two-way map, the highest peak is returned" (seed: u32, weighting: Weighting) {

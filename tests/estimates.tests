@@ -2,8 +2,9 @@
 import moran { Estimate, Link, Model, Neighbors, Weighting }
 import random
 import ./helpers/dense
-import ./helpers/fits { estimates_of, expect_no_spillover }
-import ./helpers/maps
+import ./helpers/field { fertilizer, field, harvest }
+import ./helpers/fits { estimates_of, expect_no_spillover, with_error }
+import ./helpers/maps { show }
 import ./helpers/studies { grid_values }
 
 test "the fit is a peak of the textbook's likelihood, whose curvature gives its errors" {
@@ -25,6 +26,12 @@ test "the fit is a peak of the textbook's likelihood, whose curvature gives its 
       expect (estimate.standard_error / covariance[k][k].sqrt()).is_near(1.0, 1e-4)
     }
   }
+}
+
+test "the harvest has an ordinary fit" {
+  fit = moran.fit(field(), harvest, [fertilizer], :ordinary)
+  expect with_error(fit.effects[0].coefficient) == "2.2429 0.3024"
+  expect show([fit.intercept.value, fit.noise, fit.log_likelihood]) == "22.4838 2.3764 -36.5524"
 }
 
 test "the ordinary model is least squares, and has no spillover" (seed: u32, weighting: Weighting) {

@@ -2,6 +2,8 @@
 import moran { Link, Neighbors, ResidualTest, Weighting }
 import random
 import ./helpers/dense
+import ./helpers/field { fertilizer, field, harvest }
+import ./helpers/fits { summary }
 import ./helpers/maps { Matrix, Sample, sum_over }
 
 fn product(a: Matrix, b: Matrix) -> Matrix {
@@ -29,6 +31,11 @@ fn textbook(weights: Matrix, columns: Matrix, values: [F64]) -> ResidualTest {
   traces = diagonal_sum(product(mw, mwt)) + diagonal_sum(product(mw, mw)) + diagonal_sum(mw).powi(2)
   variance = factor * factor * traces / (freedom * (freedom + 2.0)) - expected * expected
   ResidualTest { score: factor * ratio, expected, deviation: variance.sqrt() }
+}
+
+test "the harvest's residuals look alike" {
+  expect summary(moran.test_residuals(field(), harvest, [fertilizer]))
+    == "0.5387 -0.0819 0.1829 0.0007"
 }
 
 test "the score and its moments are the textbook's" (seed: u32, weighting: Weighting) {

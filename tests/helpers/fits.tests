@@ -1,5 +1,6 @@
-// Ways to read a fit, whatever its model.
-import moran { Estimate, Fit }
+// Ways to read what a regression returns, whatever its model.
+import moran { Estimate, Fit, ResidualTest }
+import ./maps { show }
 
 // The influence, or the error model's carryover.
 pub fn strength_of(fit: Fit) -> Estimate { fit.carryover else fit.influence }
@@ -26,4 +27,10 @@ pub fn expect_no_spillover(fit: Fit) {
   }
 
   expect fit.effects.all(one => one.direct == one.coefficient and one.total == one.coefficient)
+}
+
+pub fn with_error(estimate: Estimate) -> Text { show([estimate.value, estimate.standard_error]) }
+
+pub fn summary(found: ResidualTest) -> Text {
+  show([found.score, found.expected, found.deviation, found.p_value()])
 }
