@@ -85,6 +85,18 @@ test "the units of the values, the predictors and the weights don't matter" {
   expect (odd.noise / unit).is_near(usual.noise, 1e-9)
 }
 
+test "an estimate that's too small for a float is 0, with a p-value of 1" {
+  (values, predictor) = (harvest.map(y => y * 1e-200), fertilizer.map(x => x * 1e200))
+  effects = moran.fit(field(), values, [predictor], each(Model.all)).effects[0]
+  for estimate in [effects.coefficient, effects.direct, effects.spillover, effects.total] {
+    expect estimate.value == 0.0 and estimate.p_value() == 1.0
+  }
+
+  (odd, usual) =
+    (moran.fit(field(), values, [predictor]), moran.fit(field(), harvest, [fertilizer]))
+  expect show([odd.influence.value, usual.influence.value]) == "0.4986 0.4986"
+}
+
 test "a model needs no predictors" {
   var rng = random.new(1)
   fit = moran.fit(maps.grid(20), grid_values(20, 0.6, List.filled(400, 0.0), edit rng), [])

@@ -78,6 +78,15 @@ test "a predictor that varies along the streets has a Durbin fit" {
     == "0.3796 -0.7507 -0.8118"
 }
 
+test "so does one that's the same along each street, if it differs between two lone houses" {
+  neighbors = Neighbors.mutual(14, street_links)
+  values = plus(celsius + [15.0], each(0.0, 273.15))
+  fit = moran.fit(neighbors, values, [width + [4.0]], :durbin)
+  expect show([fit.influence.value, fit.effects[0].direct.value, fit.effects[0].spillover.value])
+    == "0.6465 1.0531 0.1795"
+  expect moran.fit(neighbors, values, [width + [2.0]], :durbin) fails :redundant_predictor(0)
+}
+
 test "a river's source doesn't let Durbin tell a trend from the neighbors'" {
   river = Neighbors.directed(10, List.filled_by(9, to => Link { from: to + 1, to }))
   values = plus(floats([10, 12, 13, 13, 12, 13, 15, 17, 18, 18]), each(0.0, 273.15))

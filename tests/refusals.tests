@@ -3,6 +3,7 @@ import moran { Model, Neighbors }
 import random
 import ./helpers/dense
 import ./helpers/maps { Sample }
+import ./helpers/studies { Study }
 
 test "a fit needs a place for each thing that it estimates, and no more" {
   row = Neighbors.mutual(3, moran.grid_links(1, 3))
@@ -71,4 +72,27 @@ test "a model that has no answer is refused" {
   links = moran.grid_links(6, 6, :sides_and_corners)
   expect moran.fit(Neighbors.directed(36, links), stripes, []) succeeds
   expect moran.fit(Neighbors.directed(36, links[1..]), stripes, []) fails :runaway_influence
+}
+
+test "data with several faults is refused for the first that's checked" {
+  (unlinked, level) = (Neighbors.mutual(3, []), [1.0; 3])
+  (short, whole) = (maps.floats([1, 2]), maps.floats([1, 2, 3]))
+  expect moran.fit(unlinked, [1.0, F64.nan(), 1.0], [short], :ordinary) fails :bad_value(1)
+  expect moran.fit(unlinked, level, [short], :ordinary) fails :bad_predictor(0)
+  expect moran.fit(unlinked, level, [whole], :ordinary) fails :too_few_places(4)
+  expect moran.fit(unlinked, level, [], :ordinary) fails :no_variation
+  expect moran.fit(unlinked, [1.0, 2.0, 4.0], [], :ordinary) fails :no_links
+}
+
+test "the error and lag models may refuse the same data, each in its own words" {
+  people = Study {
+    links: maps.links_of([(0, 1), (2, 0), (3, 0), (3, 1), (4, 0), (5, 0)]),
+    values: maps.floats([3, 3, 9, 4, 8, 8]),
+  }
+
+  (model, message) = each(
+    (Model.error, "the best fit has an influence so strong that its echoes never fade"),
+    (Model.lag, "the predictors already give the neighbors' values exactly"),
+  )
+  expect people.fit(model) fails problem and "{problem}" == message
 }
