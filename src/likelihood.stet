@@ -1,9 +1,9 @@
-// Finds the most likely influence. The coefficients and the noise that are best for a given
-// influence have closed forms, so this is a search along one line.
+// The search for the most likely strength, which is the lag and Durbin models' influence, or the
+// error model's carryover. influence.stet and carryover.stet say where each model has to look.
 //
-// The likelihood grows with the pivots' geometric mean, divided by the noise. The noise is convex
-// in the influence, so there's only one peak wherever that mean is concave. It is on a two-way map,
-// whose eigenvalues are real, and it is above 0 on any map. The rest needs a survey.
+// The coefficients and the noise that are best for a given strength have closed forms, so this is a
+// search along one line. The likelihood grows with the pivots' geometric mean, divided by the
+// noise. A `climb` finds a nearby peak, and a `Survey` rules out any that's higher.
 import math { tau }
 import ./ceiling { Probe }
 import ./feedback { Factors, Feedback }
@@ -19,7 +19,7 @@ const blur = 1e-12
 // Two log likelihoods are tied if they differ by less than this much for each place.
 const negligible = 1e-12
 
-// What a search needs to know of a model. The error model's carryover takes the influence's part.
+// What a search needs to know of a model.
 pub trait Noise {
   // The log likelihood of an influence, with the coefficients and the noise that are best for it.
   log_likelihood(self, influence: F64, log_determinant: Jet) -> Jet
@@ -28,76 +28,11 @@ pub trait Noise {
   may_exceed(self, height: F64, probe: Probe, ceiling: Jet, end: F64) -> Bool
 }
 
-// How the sum of squared residuals depends on the influence.
-pub data Misfit { place_count: Size, least: F64, least_at: F64, growth: F64 }
-
-pub fn Misfit.noise_variance(self, influence: F64) -> Jet {
-  distance = Jet.variable(influence) - @least_at
-  (distance * distance * @growth + @least) / F64(@place_count)
-}
-
-Misfit is Noise {
-  fn log_likelihood(self, influence: F64, log_determinant: Jet) -> Jet {
-    log_determinant + of_noise(@noise_variance(influence), @place_count)
-  }
-
-  fn may_exceed(self, height: F64, probe: Probe, ceiling: Jet, end: F64) -> Bool {
-    // The ceiling's square is under this parabola, and the noise's variance is a parabola too.
-    span = end - probe.influence
-    steepest = max(ceiling.slope.abs(), (ceiling.slope + span * ceiling.curvature / 2.0).abs())
-    square = Jet {
-      value: 1.0,
-      slope: 2.0 * ceiling.slope,
-      curvature: 2.0 * (ceiling.curvature + steepest * steepest),
-    }
-
-    // To pass the height, the square has to be more than this multiple of the variance.
-    variance = @noise_variance(probe.influence)
-    gap = height - @log_likelihood(probe.influence, probe.log_determinant).value
-    multiple = (2.0 * gap / F64(@place_count)).exp() / variance.value
-
-    excess = square - variance * multiple
-    turn = -excess.slope / excess.curvature
-    [span, if 0.0 < turn / span < 1.0 { turn } else { span }].any(distance => {
-      square.ahead(distance) > multiple * @noise_variance(probe.influence + distance).value
-    })
-  }
-}
-
 pub data Peak { influence: F64, log_likelihood: Jet, factors: Factors }
-
-pub fn maximize(feedback: Feedback, misfit: Misfit, doubt: F64 = 0.0) -> Peak fails Problem {
-  reach = reach(feedback, misfit)
-  if feedback.is_two_way { return climb(feedback, misfit, 0.0, reach) }
-
-  origin = ceiling.probe(feedback, 0.0) else panic("0 is always in range")
-  var survey = Survey(misfit, origin, misfit.place_count, doubt)
-
-  // Above 0 the determinant only falls, so there's a peak there only if the noise falls too.
-  if misfit.least_at > 0.0 {
-    above = climb(feedback, misfit, 0.0, reach)
-    survey.offer(above.influence, above.log_likelihood)
-  }
-
-  end = survey.cover(feedback, misfit, origin, -reach)
-  if survey.is_runaway() { fail :runaway_influence }
-  climb(feedback, misfit, survey.best_at, -end)
-}
 
 // The log likelihood of independent normal noise whose mean square is its variance.
 pub fn of_noise(variance: Jet, place_count: Size) -> Jet {
   ((variance * tau).ln() + 1.0) * (F64(place_count) / -2.0)
-}
-
-// Returns a distance from 0 that the answer is within.
-fn reach(feedback: Feedback, misfit: Misfit) -> F64 {
-  // Beyond this the squared residuals are over four times what they are at 0. The determinant is
-  // under 2 for each place, which can't make up for that.
-  hopeless = 3.0 * (misfit.least / misfit.growth + misfit.least_at * misfit.least_at).sqrt()
-
-  // A two-way map's range may be longer below 0, which matters if the residuals shrink that way.
-  side = if feedback.is_two_way and misfit.least_at < 0.0 { -1.0 } else { 1.0 }
-  reach_toward(feedback, side, hopeless)
 }
 
 // Returns a distance from 0 that's hopeless or out of range, on the side with this sign.
@@ -134,7 +69,7 @@ pub fn Survey.note_edge(edit self, log_likelihood: Jet) {
   @at_edge = max(@at_edge, log_likelihood.value)
 }
 
-fn Survey.offer(edit self, influence: F64, log_likelihood: Jet) {
+pub fn Survey.offer(edit self, influence: F64, log_likelihood: Jet) {
   if log_likelihood.value > @best.value { (@best_at, @best) = (influence, log_likelihood) }
 }
 

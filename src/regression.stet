@@ -12,9 +12,10 @@ import math
 import ./carryover
 import ./disturbance { Disturbance }
 import ./feedback { Factors, Feedback }
+import ./influence { Misfit }
 import ./jet { Jet }
 import ./least_squares { Basis, Solution, length, minus_multiple }
-import ./likelihood { Misfit, Peak }
+import ./likelihood { Peak }
 import ./neighbors { Neighbors }
 import ./problem { Problem }
 import ./values { are_all_equal, check, scale, vary_across }
@@ -299,14 +300,14 @@ fn solve_lag(take basis: Basis, neighbors: Neighbors, weight_unit: F64, outcome:
 
   misfit = Misfit { place_count: outcome.size, least: math.dot(closest, closest), least_at, growth }
   feedback = Feedback(neighbors)
-  peak = likelihood.maximize(feedback, misfit, basis.doubt(outcome))
-  influence = Jet.variable(peak.influence)
+  peak = influence.maximize(feedback, misfit, basis.doubt(outcome))
+  strength = Jet.variable(peak.influence)
   Solved {
     strength: strength_at(peak),
     echo: Echo(neighbors, feedback, peak.factors),
     coefficients: List.filled_by(
       basis.size(),
-      k => own.coefficients[k] - influence * next_door.coefficients[k],
+      k => own.coefficients[k] - strength * next_door.coefficients[k],
     ),
     residuals: minus_multiple(own.residuals, peak.influence, next_door.residuals),
     noise: misfit.noise_variance(peak.influence).value.sqrt(),
