@@ -56,24 +56,24 @@ fn break_tie(
   survey: Survey,
   take peak: Peak,
 ) -> Peak {
-  trial = disturbance.try_at(peak.influence)
+  trial = disturbance.try_at(peak.strength)
   slack = survey.tie / F64(disturbance.place_count) + 4.0 * disturbance.blur(trial)
   bar = trial.squares.value.sqrt() * (1.0 + slack)
 
   // Without loops, the noise alone decides the likelihood.
   var best = peak
   while disturbance.is_endless {
-    end = inward * best.influence
+    end = inward * best.strength
     other = disturbance.find_under(Jet(bar), -end, end) else break
 
     // With no dip between the two, that's only the shoulder of a broad peak.
-    if noise_at(disturbance, (other + best.influence) / 2.0) < bar { break }
+    if noise_at(disturbance, (other + best.strength) / 2.0) < bar { break }
     best = polish(feedback, disturbance, survey, other, end.abs())
   }
 
-  if best.influence < 0.0
-      and noise_at(disturbance, -best.influence) < bar
-      and peak_at(feedback, disturbance, -best.influence) is some(mirrored)
+  if best.strength < 0.0
+      and noise_at(disturbance, -best.strength) < bar
+      and peak_at(feedback, disturbance, -best.strength) is some(mirrored)
       and is_tied(disturbance, survey, mirrored) {
     return mirrored
   }
@@ -104,7 +104,7 @@ fn polish(
 fn peak_at(feedback: Feedback, disturbance: Disturbance, carryover: F64) -> Peak? {
   factors = try feedback.factor(carryover)
   log_likelihood = disturbance.log_likelihood(carryover, factors.log_determinant())
-  Peak { influence: carryover, log_likelihood, factors }
+  Peak { strength: carryover, log_likelihood, factors }
 }
 
 // Returns a distance from 0 that any answer on this side is within.
@@ -146,7 +146,7 @@ fn looks_level(feedback: Feedback, disturbance: Disturbance, survey: Survey) -> 
 
 // Whether this carryover is as likely as the best, but for rounding.
 fn is_tied(disturbance: Disturbance, survey: Survey, other: Peak) -> Bool {
-  blur = disturbance.blur(disturbance.try_at(other.influence))
+  blur = disturbance.blur(disturbance.try_at(other.strength))
   rounding = 2.0 * F64(disturbance.place_count) * blur.log1p()
   other.log_likelihood.value + rounding > survey.best.value - survey.tie
 }

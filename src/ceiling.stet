@@ -1,4 +1,4 @@
-// Upper bounds on the determinant of I - influence * W, at the influences between and beyond those
+// Upper bounds on the determinant of I - strength * W, at the strengths between and beyond those
 // that have been tried. They hold on any map, as far as the edge of the range.
 //
 // A ceiling is a parabola that starts from a probe. It's never under the pivots' geometric mean, as
@@ -13,45 +13,45 @@ import ./jet { Jet }
 // A curve is nearly straight if its slope changes by less than this share on its way to 0.
 const nearly_straight = 0.01
 
-// The pivots at an influence.
+// The pivots at a strength.
 pub type Probe {
-  pub readonly influence: F64,
+  pub readonly strength: F64,
   pub readonly log_determinant: Jet,
   pivots: List<Jet>,
   // Those at its mirror image above 0. It's none where the mean is concave.
   mirrored: List<Jet>?,
 }
 
-// Returns none if the influence is out of range, or if the echoes would be too large for a float.
-pub fn probe(feedback: Feedback, influence: F64) -> Probe? {
-  if is_concave(feedback, influence) {
-    pivots = try feedback.pivots(influence)
-    return if are_finite(pivots) { Probe(influence, pivots, none) } else { none }
+// Returns none if the strength is out of range, or if the echoes would be too large for a float.
+pub fn probe(feedback: Feedback, strength: F64) -> Probe? {
+  if is_concave(feedback, strength) {
+    pivots = try feedback.pivots(strength)
+    return if are_finite(pivots) { Probe(strength, pivots, none) } else { none }
   }
 
   (below, above) =
-    parallel.both_complete(() => feedback.pivots(influence), () => feedback.pivots(-influence))
+    parallel.both_complete(() => feedback.pivots(strength), () => feedback.pivots(-strength))
   (pivots, mirrored) = (try below, try above)
-  if are_finite(mirrored) { Probe(influence, pivots, mirrored) } else { none }
+  if are_finite(mirrored) { Probe(strength, pivots, mirrored) } else { none }
 }
 
-pub fn is_concave(feedback: Feedback, influence: F64) -> Bool {
-  feedback.is_two_way or influence > 0.0
+pub fn is_concave(feedback: Feedback, strength: F64) -> Bool {
+  feedback.is_two_way or strength > 0.0
 }
 
 fn are_finite(pivots: [Jet]) -> Bool { pivots.all(pivot => pivot.curvature.is_finite()) }
 
-fn Probe.new(influence: F64, take pivots: List<Jet>, take mirrored: List<Jet>?) -> Probe {
-  Probe { influence, log_determinant: jet.sum(pivots.map(pivot => pivot.ln())), pivots, mirrored }
+fn Probe.new(strength: F64, take pivots: List<Jet>, take mirrored: List<Jet>?) -> Probe {
+  Probe { strength, log_determinant: jet.sum(pivots.map(pivot => pivot.ln())), pivots, mirrored }
 }
 
-// Guesses at an influence that's just short of the lower edge. The mirror image's determinant is 0
+// Guesses at a strength that's just short of the lower edge. The mirror image's determinant is 0
 // at that edge, so it shows the way once it's close enough to be nearly a straight line.
 pub fn Probe.just_short_of_edge(self) -> F64? {
   Jet { slope, curvature, .. } = jet.sum((try @mirrored).map(pivot => pivot.ln()))
   bend = (1.0 + curvature / (slope * slope)).abs()
   if bend < nearly_straight {
-    min(@influence + (1.0 - bend) / slope, @influence.nextafter(-F64.infinity()))
+    min(@strength + (1.0 - bend) / slope, @strength.nextafter(-F64.infinity()))
   } else {
     none
   }
@@ -66,7 +66,7 @@ pub fn Probe.ceiling_toward(self, feedback: Feedback, other: Probe) -> Jet {
   }
 
   // The log determinant is under the cubic that has its value and its slope at both probes.
-  (span, here, there) = (other.influence - @influence, @log_determinant, other.log_determinant)
+  (span, here, there) = (other.strength - @strength, @log_determinant, other.log_determinant)
   overall = 2.0 * ((there.value - here.value) / span - here.slope) / span
   at_first = 3.0 * overall - 2.0 * (there.slope - here.slope) / span
   @concave_ceiling(max(overall, at_first), span)
@@ -84,11 +84,11 @@ fn Probe.concave_ceiling(self, log_curvature: F64, span: F64) -> Jet {
 }
 
 // A geometric mean is at most the plain mean, so it's enough to limit each pivot's curvature. A
-// pivot is 1 less a sum over loops, each a positive weight times a power of the influence. Below 0
+// pivot is 1 less a sum over loops, each a positive weight times a power of the strength. Below 0
 // those terms pull both ways, but above 0 they all pull together. So between two probes, a
 // pivot's curvature can't travel further, up and down, than its mirror image's does.
 fn Probe.ceiling_by_loops(self, other: Probe, mirrored: [Jet], other_mirrored: [Jet]) -> Jet {
-  (span, count) = ((other.influence - @influence).abs(), F64(@pivots.size))
+  (span, count) = ((other.strength - @strength).abs(), F64(@pivots.size))
   slope = @log_determinant.slope / count
   var curvatures = 0.0, slope_squares = 0.0, bend_squares = 0.0, highest = 1.0
   for step, pivot in @pivots {
@@ -115,10 +115,10 @@ fn Probe.ceiling_by_loops(self, other: Probe, mirrored: [Jet], other_mirrored: [
 // it doesn't depend on that order.
 //
 // A step multiplies the determinant by 1 - step * echo for each eigenvalue, whose echo is
-// eigenvalue / (1 - influence * eigenvalue). So the mean of the echoes' squared sizes limits the
+// eigenvalue / (1 - strength * eigenvalue). So the mean of the echoes' squared sizes limits the
 // curvature. Their sum is the log determinant's curvature, plus twice their real parts' squares.
 fn Probe.ceiling_by_eigenvalues(self, feedback: Feedback) -> Jet {
-  (near, count) = (-@influence, F64(@pivots.size))
+  (near, count) = (-@strength, F64(@pivots.size))
 
   // The real parts add up to minus the slope, so the limits that `ceiling_beyond` has on how far
   // they go up also limit how far they go down. By size, that's apart from the eigenvalues' own.
@@ -132,17 +132,17 @@ fn Probe.ceiling_by_eigenvalues(self, feedback: Feedback) -> Jet {
 
 // A ceiling that holds as far as `end`, or the edge of the range if that comes first.
 //
-// The determinant has a factor of 1 - influence * eigenvalue for each eigenvalue.
+// The determinant has a factor of 1 - strength * eigenvalue for each eigenvalue.
 pub fn Probe.ceiling_beyond(self, feedback: Feedback, end: F64) -> Jet {
   if is_concave(feedback, end) {
     // No eigenvalue is larger than 1, which limits how fast the curvature can fade.
-    span = end - @influence
+    span = end - @strength
     return @concave_ceiling(@log_determinant.curvature / (1.0 + span.abs()), span)
   }
 
   // There are two limits. Beside a hub few eigenvalues are large, so one of the two is far below
   // the usual slope.
-  (near, far, count) = (-@influence, -end, F64(@pivots.size))
+  (near, far, count) = (-@strength, -end, F64(@pivots.size))
 
   // No factor grows faster than that of the largest eigenvalue, which is at most 1 and 1 / near.
   by_rank = F64(feedback.rank_limit) / count / (max(1.0, near) + near)

@@ -23,7 +23,7 @@ fn Probe.growth_to(self, other: Probe) -> F64 {
 }
 
 fn Probe.is_over(self, ceiling: Jet, other: Probe) -> Bool {
-  ceiling.ahead(other.influence - @influence) >= @growth_to(other) - 1e-12
+  ceiling.ahead(other.strength - @strength) >= @growth_to(other) - 1e-12
 }
 
 test "the determinant is never above a ceiling" (seed: u32, weighting: Weighting) {
@@ -31,7 +31,7 @@ test "the determinant is never above a ceiling" (seed: u32, weighting: Weighting
   ring = rng.between(2, 12)
   feedback = random_feedback(ring, ring + each(0, 20), weighting, edit rng)
   probes =
-    List.filled_by(60, at => -F64(at) * 0.033).filter_map(influence => probe(feedback, influence))
+    List.filled_by(60, at => -F64(at) * 0.033).filter_map(strength => probe(feedback, strength))
   expect probes.size > 30
   expect_ceilings(feedback, probes, -2.0, edit rng)
 }
@@ -43,7 +43,7 @@ fn expect_ceilings(feedback: Feedback, probes: [Probe], end: F64, edit rng: Rng)
     outer = probes[last]
     for at in first..=last {
       expect inner.is_over(
-        inner.ceiling_beyond(feedback, outer.influence + end / 2_000.0),
+        inner.ceiling_beyond(feedback, outer.strength + end / 2_000.0),
         probes[at],
       )
       expect inner.is_over(inner.ceiling_toward(feedback, outer), probes[at])
@@ -66,7 +66,7 @@ test "nor is it above 0, or on a two-way map" (seed: u32, weighting: Weighting) 
   // The steps are shortest on either side of 1, where many ranges end.
   probes = List
     .filled_by(60, at => side * (1.0 + (F64(at - 24) / 24.0).powi(3)))
-    .filter_map(influence => probe(feedback, influence))
+    .filter_map(strength => probe(feedback, strength))
   expect probes.size >= 24
   expect_ceilings(feedback, probes, side * 5.0, edit rng)
 }

@@ -272,12 +272,12 @@ pub Disturbance is Noise {
 
   fn may_exceed(self, height: F64, probe: Probe, ceiling: Jet, end: F64) -> Bool {
     // The search below skips the probe itself, which is all that's left at the very edge.
-    if @log_likelihood(probe.influence, probe.log_determinant).value > height { return true }
+    if @log_likelihood(probe.strength, probe.log_determinant).value > height { return true }
 
     // To pass the height, the noise has to be shorter than this multiple of the ceiling.
     count = F64(@place_count)
     at_unit_length = probe.log_determinant + likelihood.of_noise(Jet(1.0 / count), @place_count)
     multiple = ((at_unit_length.value - height) / count).exp()
-    @find_under(ceiling * multiple, probe.influence, end) is not none
+    @find_under(ceiling * multiple, probe.strength, end) is not none
   }
 }

@@ -1,8 +1,8 @@
 // How influence echoes around the map. If W is the matrix of weights, and each place follows its
-// neighbors by an amount `influence`, then all of it comes from the matrix I - influence * W.
+// neighbors by an amount `strength`, then all of it comes from the matrix I - strength * W.
 //
 // That's factored exactly, as a sparse LU. It needs no pivoting while the echoes fade, which is
-// while the influence is nearer to 0 than one over W's largest eigenvalue. On a two-way map
+// while the strength is nearer to 0 than one over W's largest eigenvalue. On a two-way map
 // the pivots are those of a symmetric matrix, so they stay positive until the determinant is 0.
 import math
 import ./elimination { Plan }
@@ -72,22 +72,22 @@ pub fn Feedback.new(neighbors: Neighbors) -> Feedback fails Problem {
   }
 }
 
-// Returns none if the influence is out of range. On a two-way map, the range ends on each side
+// Returns none if the strength is out of range. On a two-way map, the range ends on each side
 // where the determinant is first 0. On any other, it ends where the echoes stop fading.
-pub fn Feedback.factor(self, influence: F64) -> Factors? {
-  // The pivots only show that echoes fade for a positive influence. It's certain between -1 and 1.
-  if not @is_two_way and influence <= -1.0 and @eliminate(-influence) is none { return none }
-  @eliminate(influence)
+pub fn Feedback.factor(self, strength: F64) -> Factors? {
+  // The pivots only show that echoes fade for a positive strength. It's certain between -1 and 1.
+  if not @is_two_way and strength <= -1.0 and @eliminate(-strength) is none { return none }
+  @eliminate(strength)
 }
 
 // Whether the range has no end that rounding would let a search reach, as on a map without loops.
 pub fn Feedback.is_endless(self) -> Bool { @factor(1.0 / F64.epsilon()) is not none }
 
-// The pivots, if they're all positive. Below 0, that doesn't show that the influence is in range.
-pub fn Feedback.pivots(self, influence: F64) -> List<Jet>? { (try @eliminate(influence)).pivots }
+// The pivots, if they're all positive. Below 0, that doesn't show that the strength is in range.
+pub fn Feedback.pivots(self, strength: F64) -> List<Jet>? { (try @eliminate(strength)).pivots }
 
-fn Feedback.eliminate(self, influence: F64) -> Factors? {
-  rate = Jet.variable(influence)
+fn Feedback.eliminate(self, strength: F64) -> Factors? {
+  rate = Jet.variable(strength)
   var pivots = List<Jet>(), entries = List<List<Entries>>()
   var pending = List.filled(@weights.size, Entries {})
   for step, later in @plan.later {

@@ -24,7 +24,7 @@ pub Misfit is Noise {
 
   fn may_exceed(self, height: F64, probe: Probe, ceiling: Jet, end: F64) -> Bool {
     // The ceiling's square is under this parabola, and the noise's variance is a parabola too.
-    span = end - probe.influence
+    span = end - probe.strength
     steepest = max(ceiling.slope.abs(), (ceiling.slope + span * ceiling.curvature / 2.0).abs())
     square = Jet {
       value: 1.0,
@@ -33,14 +33,14 @@ pub Misfit is Noise {
     }
 
     // To pass the height, the square has to be more than this multiple of the variance.
-    variance = @noise_variance(probe.influence)
-    gap = height - @log_likelihood(probe.influence, probe.log_determinant).value
+    variance = @noise_variance(probe.strength)
+    gap = height - @log_likelihood(probe.strength, probe.log_determinant).value
     multiple = (2.0 * gap / F64(@place_count)).exp() / variance.value
 
     excess = square - variance * multiple
     turn = -excess.slope / excess.curvature
     [span, if 0.0 < turn / span < 1.0 { turn } else { span }].any(distance => {
-      square.ahead(distance) > multiple * @noise_variance(probe.influence + distance).value
+      square.ahead(distance) > multiple * @noise_variance(probe.strength + distance).value
     })
   }
 }
@@ -56,7 +56,7 @@ pub fn maximize(feedback: Feedback, misfit: Misfit, doubt: F64) -> Peak fails Pr
   // Above 0 the determinant only falls, so there's a peak there only if the noise falls too.
   if misfit.least_at > 0.0 {
     above = likelihood.climb(feedback, misfit, 0.0, reach)
-    survey.offer(above.influence, above.log_likelihood)
+    survey.offer(above.strength, above.log_likelihood)
   }
 
   end = survey.cover(feedback, misfit, origin, -reach)

@@ -24,7 +24,7 @@ test "the search agrees with trying every thousandth" (seed: u32) {
     return
   }
 
-  expect ring_likelihood(misfit, peak.influence) >= ring_likelihood(misfit, best) - 1e-12
+  expect ring_likelihood(misfit, peak.strength) >= ring_likelihood(misfit, best) - 1e-12
 }
 
 // A one-way loop whose links all have one weight.
@@ -75,26 +75,26 @@ test "the search finds the highest peak of several loops, however narrow" (seed:
       continue
     }
 
-    found = loops_likelihood(loops, misfit, peak.influence)
-    expect peak.influence > -1.0 and heights.all(height => height <= found + 1e-9)
+    found = loops_likelihood(loops, misfit, peak.strength)
+    expect peak.strength > -1.0 and heights.all(height => height <= found + 1e-9)
   }
 }
 
 test "a peak isn't the answer if the likelihood is higher at the edge" {
   misfit = Misfit { place_count: 3, least: 4.0, least_at: 0.2, growth: 1.0 }
-  expect likelihood.climb(one_way_ring(3), misfit, 0.0, 1.1).influence > 0.0
+  expect likelihood.climb(one_way_ring(3), misfit, 0.0, 1.1).strength > 0.0
   expect maximize(one_way_ring(3), misfit, doubt: 0.0) fails :runaway_influence
 }
 
 test "a very sharp peak is found, even beside the edge" {
   least_at = each(-0.999_999, -0.3, 0.0, 0.999_999)
   misfit = Misfit { place_count: 100, least: each(1e-22, 1e-16), least_at, growth: 1.0 }
-  expect maximize(one_way_ring(100), misfit, doubt: 0.0).influence.is_near(least_at, 1e-11)
+  expect maximize(one_way_ring(100), misfit, doubt: 0.0).strength.is_near(least_at, 1e-11)
 }
 
 test "where echoes always fade, the search reaches a peak however far off it is" {
   chain = Feedback(Neighbors.directed(2, [Link { from: 0, to: 1 }]))
   least_at = each(-1e6, -3.0, 1.2, 500.0)
   misfit = Misfit { place_count: 2, least: each(1e-6, 1.0), least_at, growth: each(1e-3, 1e3) }
-  expect maximize(chain, misfit, doubt: 0.0).influence.is_near(least_at, 1e-5)
+  expect maximize(chain, misfit, doubt: 0.0).strength.is_near(least_at, 1e-5)
 }

@@ -13,7 +13,7 @@ import ./problem { Problem }
 // The search stops when it's within this many standard errors of a peak.
 const precision = 1e-7
 
-// Rounding may seem to move a peak by this share of its influence.
+// Rounding may seem to move a peak by this share of its strength.
 const blur = 1e-12
 
 // Two log likelihoods are tied if they differ by less than this much for each place.
@@ -21,14 +21,14 @@ const negligible = 1e-12
 
 // What a search needs to know of a model.
 pub trait Noise {
-  // The log likelihood of an influence, with the coefficients and the noise that are best for it.
-  log_likelihood(self, influence: F64, log_determinant: Jet) -> Jet
+  // The log likelihood of a strength, with the coefficients and the noise that are best for it.
+  log_likelihood(self, strength: F64, log_determinant: Jet) -> Jet
 
   // Whether the ceiling lets the log likelihood pass this height, between the probe and `end`.
   may_exceed(self, height: F64, probe: Probe, ceiling: Jet, end: F64) -> Bool
 }
 
-pub data Peak { influence: F64, log_likelihood: Jet, factors: Factors }
+pub data Peak { strength: F64, log_likelihood: Jet, factors: Factors }
 
 // The log likelihood of independent normal noise whose mean square is its variance.
 pub fn of_noise(variance: Jet, place_count: Size) -> Jet {
@@ -43,7 +43,7 @@ pub fn reach_toward(feedback: Feedback, side: F64, hopeless: F64) -> F64 {
   distance
 }
 
-// The most likely influence so far, and the log likelihood at any edge that wasn't ruled out.
+// The most likely strength so far, and the log likelihood at any edge that wasn't ruled out.
 pub type Survey {
   pub readonly best_at: F64 = 0.0,
   pub readonly best: Jet,
@@ -51,7 +51,7 @@ pub type Survey {
   pub readonly tie: F64,
 }
 
-// Influences that haven't been ruled out. With no outer probe, they go on to the edge.
+// Strengths that haven't been ruled out. With no outer probe, they go on to the edge.
 type Stretch { inner: Frozen<Probe>, outer: Frozen<Probe>? }
 
 // The caller's own rounding may change the noise by `doubt` of its length.
@@ -69,12 +69,12 @@ pub fn Survey.note_edge(edit self, log_likelihood: Jet) {
   @at_edge = max(@at_edge, log_likelihood.value)
 }
 
-pub fn Survey.offer(edit self, influence: F64, log_likelihood: Jet) {
-  if log_likelihood.value > @best.value { (@best_at, @best) = (influence, log_likelihood) }
+pub fn Survey.offer(edit self, strength: F64, log_likelihood: Jet) {
+  if log_likelihood.value > @best.value { (@best_at, @best) = (strength, log_likelihood) }
 }
 
 // Splits the range between 0 and `furthest` until no stretch of it could hold anything better than
-// the best. Returns the nearest influence that was out of range, or else `furthest`.
+// the best. Returns the nearest strength that was out of range, or else `furthest`.
 pub fn Survey.cover(
   edit self,
   feedback: Feedback,
@@ -85,7 +85,7 @@ pub fn Survey.cover(
   var end = furthest, stretches = Deque<Stretch>()
   stretches.push_back(Stretch { inner: Frozen.of(origin), outer: none })
   while stretches.pop_front() is some(Stretch { inner, outer }) {
-    (near, far) = (inner.influence, outer?.influence else end)
+    (near, far) = (inner.strength, outer?.strength else end)
     is_in_doubt = if outer is some(other) {
       noise.may_exceed(@best.value + @tie, inner, inner.ceiling_toward(feedback, other), far)
         and noise.may_exceed(@best.value + @tie, other, other.ceiling_toward(feedback, inner), near)
@@ -96,22 +96,22 @@ pub fn Survey.cover(
     if not is_in_doubt { continue }
 
     (low, high) = (min(near, far), max(near, far))
-    var influence = step_between(low, high, @best_at, @best)
+    var strength = step_between(low, high, @best_at, @best)
     if outer is none and inner.just_short_of_edge() is some(guess) and low < guess < high {
-      influence = guess
+      strength = guess
     }
 
-    if not (low < influence < high) {
+    if not (low < strength < high) {
       if outer is none {
         @note_edge(noise.log_likelihood(near, inner.log_determinant))
       }
-    } else if take ceiling.probe(feedback, influence) is some(probe) {
-      @offer(influence, noise.log_likelihood(influence, probe.log_determinant))
+    } else if take ceiling.probe(feedback, strength) is some(probe) {
+      @offer(strength, noise.log_likelihood(strength, probe.log_determinant))
       middle = Frozen.of(probe)
       stretches.push_back(Stretch { inner: middle, outer })
       stretches.push_back(Stretch { inner, outer: middle })
     } else {
-      if influence.abs() < end.abs() { end = influence }
+      if strength.abs() < end.abs() { end = strength }
       stretches.push_back(Stretch { inner, outer: none })
     }
   }
@@ -121,37 +121,37 @@ pub fn Survey.cover(
 
 // Goes uphill from `start` to a peak, and fails if it's still rising at the edge of the range.
 pub fn climb(feedback: Feedback, noise: any Noise, start: F64, reach: F64) -> Peak fails Problem {
-  var low = -reach, high = reach, influence = start
+  var low = -reach, high = reach, strength = start
   var latest: Peak? = none
-  while low < influence < high {
-    if take feedback.factor(influence) is some(factors) {
-      log_likelihood = noise.log_likelihood(influence, factors.log_determinant())
-      here = Peak { influence, log_likelihood, factors }
-      if is_peak(influence, log_likelihood) { return here }
+  while low < strength < high {
+    if take feedback.factor(strength) is some(factors) {
+      log_likelihood = noise.log_likelihood(strength, factors.log_determinant())
+      here = Peak { strength, log_likelihood, factors }
+      if is_peak(strength, log_likelihood) { return here }
 
       latest = here
-      if log_likelihood.slope > 0.0 { low = influence } else { high = influence }
-      influence = step_between(low, high, influence, log_likelihood)
+      if log_likelihood.slope > 0.0 { low = strength } else { high = strength }
+      strength = step_between(low, high, strength, log_likelihood)
     } else {
-      if influence < 0.0 { low = influence } else { high = influence }
-      influence = (low + high) / 2.0
+      if strength < 0.0 { low = strength } else { high = strength }
+      strength = (low + high) / 2.0
     }
   }
 
   // The range may have closed in on a peak that's too sharp for its slope to round to 0.
   last = take latest else fail :runaway_influence
   Jet { slope, curvature, .. } = last.log_likelihood
-  if not (slope.abs() < -curvature * blur * last.influence.abs()) { fail :runaway_influence }
+  if not (slope.abs() < -curvature * blur * last.strength.abs()) { fail :runaway_influence }
   last
 }
 
-// Newton's step from an influence, or the middle of the range if that step would be outside it.
+// Newton's step from a strength, or the middle of the range if that step would be outside it.
 fn step_between(low: F64, high: F64, from: F64, log_likelihood: Jet) -> F64 {
   next = from - log_likelihood.slope / log_likelihood.curvature
   if low < next < high { next } else { (low + high) / 2.0 }
 }
 
-fn is_peak(influence: F64, log_likelihood: Jet) -> Bool {
+fn is_peak(strength: F64, log_likelihood: Jet) -> Bool {
   information = -log_likelihood.curvature
   if not (information > 0.0) { return false }
 
@@ -161,5 +161,5 @@ fn is_peak(influence: F64, log_likelihood: Jet) -> Bool {
   // With very little noise, the nearest float may be further off than `precision`. Newton's step is
   // tiny beside a determinant of 0 too, but there it's at least a whole standard error.
   standard_errors <= precision
-    or (distance <= F64.epsilon() * influence.abs() and standard_errors < 0.5)
+    or (distance <= F64.epsilon() * strength.abs() and standard_errors < 0.5)
 }

@@ -2,7 +2,7 @@ import random
 import ./influence { Misfit }
 import ./neighbors { Link, Neighbors, Weighting }
 
-// Each influence that a survey tries costs it an elimination or two.
+// Each strength that a survey tries costs it an elimination or two.
 port Tries {
   add()
 }
@@ -10,9 +10,9 @@ port Tries {
 data Counted { misfit: Misfit }
 
 Counted is Noise {
-  fn log_likelihood(self, influence: F64, log_determinant: Jet) -> Jet {
+  fn log_likelihood(self, strength: F64, log_determinant: Jet) -> Jet {
     Tries.add()
-    @misfit.log_likelihood(influence, log_determinant)
+    @misfit.log_likelihood(strength, log_determinant)
   }
 
   fn may_exceed(self, height: F64, probe: Probe, ceiling: Jet, end: F64) -> Bool {

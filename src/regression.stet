@@ -262,7 +262,7 @@ fn solve_error(basis: Basis, neighbors: Neighbors, weight_unit: F64, outcome: [F
   peak =
     carryover.maximize(feedback, disturbance, basis.exact_length(outcome), basis.doubt(outcome))
 
-  trial = disturbance.try_at(peak.influence)
+  trial = disturbance.try_at(peak.strength)
   shifts = trial.shifts.map(shift => shift.value)
   changes = basis.coefficients_of(shifts)
   slopes = basis.coefficients_of(trial.shifts.map(shift => shift.slope))
@@ -277,7 +277,7 @@ fn solve_error(basis: Basis, neighbors: Neighbors, weight_unit: F64, outcome: [F
     }),
     residuals: minus_multiple(
       disturbances,
-      peak.influence,
+      peak.strength,
       lag(neighbors, weight_unit, disturbances),
     ),
     noise: variance.value.sqrt(),
@@ -301,7 +301,7 @@ fn solve_lag(take basis: Basis, neighbors: Neighbors, weight_unit: F64, outcome:
   misfit = Misfit { place_count: outcome.size, least: math.dot(closest, closest), least_at, growth }
   feedback = Feedback(neighbors)
   peak = influence.maximize(feedback, misfit, basis.doubt(outcome))
-  strength = Jet.variable(peak.influence)
+  strength = Jet.variable(peak.strength)
   Solved {
     strength: strength_at(peak),
     echo: Echo(neighbors, feedback, peak.factors),
@@ -309,15 +309,15 @@ fn solve_lag(take basis: Basis, neighbors: Neighbors, weight_unit: F64, outcome:
       basis.size(),
       k => own.coefficients[k] - strength * next_door.coefficients[k],
     ),
-    residuals: minus_multiple(own.residuals, peak.influence, next_door.residuals),
-    noise: misfit.noise_variance(peak.influence).value.sqrt(),
+    residuals: minus_multiple(own.residuals, peak.strength, next_door.residuals),
+    noise: misfit.noise_variance(peak.strength).value.sqrt(),
     log_likelihood: peak.log_likelihood.value,
     basis,
   }
 }
 
 fn strength_at(peak: Peak) -> Estimate {
-  Estimate { value: peak.influence, standard_error: (-1.0 / peak.log_likelihood.curvature).sqrt() }
+  Estimate { value: peak.strength, standard_error: (-1.0 / peak.log_likelihood.curvature).sqrt() }
 }
 
 // Estimates a sum of some columns' coefficients, each times a factor that may depend on the
