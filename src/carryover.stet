@@ -4,26 +4,30 @@ import ./ceiling
 import ./disturbance { Disturbance }
 import ./feedback { Feedback }
 import ./jet { Jet }
-import ./likelihood { Peak, Survey }
+import ./likelihood { Peak, Survey, first_distance }
 import ./problem { Problem }
 
 // A fit is exact if this much of its noise could be rounding, which is 1e-14 of all its terms.
-const exact_blur = 0.1
+const exact_share = 0.1
 
 // A tie counts as another peak if it's no more than this share as far from 0 as the best.
 const inward = 0.99
 
 // A fit counts as exact if its noise is no longer than `exact_length`. The caller's own rounding
-// may change the noise by `doubt` of its length.
-pub fn maximize(feedback: Feedback, disturbance: Disturbance, exact_length: F64, doubt: F64) -> Peak
-    fails Problem {
+// may change the noise by `input_rounding` of its length.
+pub fn maximize(
+  feedback: Feedback,
+  disturbance: Disturbance,
+  exact_length: F64,
+  input_rounding: F64,
+) -> Peak fails Problem {
   (above, below) = (reach(feedback, disturbance, 1.0), reach(feedback, disturbance, -1.0))
   if [above, -below].any(end => becomes_exact(feedback, disturbance, exact_length, end)) {
     fail :no_noise
   }
 
   origin = ceiling.probe(feedback, 0.0) else panic("0 is always in range")
-  var survey = Survey(disturbance, origin, disturbance.place_count, doubt)
+  var survey = Survey(disturbance, origin, disturbance.place_count, input_rounding)
 
   // Without loops the determinant is always 1, and the edge is where the noise levels off.
   level = disturbance.level()
@@ -41,7 +45,10 @@ pub fn maximize(feedback: Feedback, disturbance: Disturbance, exact_length: F64,
   }
 
   // If the coefficients grow without bound as the noise shrinks, rounding stops them short of it.
-  if disturbance.blur(disturbance.try_at(survey.best_at)) >= exact_blur { fail :no_noise }
+  if disturbance.rounding_share(disturbance.try_at(survey.best_at)) >= exact_share {
+    fail :no_noise
+  }
+
   if survey.is_runaway() { fail :runaway_influence }
   if level is none and looks_level(feedback, disturbance, survey) { fail :runaway_influence }
   peak = polish(feedback, disturbance, survey, survey.best_at, max(above, below))
@@ -57,7 +64,7 @@ fn break_tie(
   take peak: Peak,
 ) -> Peak {
   trial = disturbance.try_at(peak.strength)
-  slack = survey.tie / F64(disturbance.place_count) + 4.0 * disturbance.blur(trial)
+  slack = survey.tie / F64(disturbance.place_count) + 4.0 * disturbance.rounding_share(trial)
   bar = trial.squares.value.sqrt() * (1.0 + slack)
 
   // Without loops, the noise alone decides the likelihood.
@@ -114,7 +121,7 @@ fn reach(feedback: Feedback, disturbance: Disturbance, side: F64) -> F64 {
   bar = Jet(highest_mean * disturbance.try_at(0.0).squares.value.sqrt())
 
   var hopeless = disturbance.horizon(side)
-  while hopeless > 1.1
+  while hopeless > first_distance
       and disturbance.find_under(bar, side * hopeless / 2.0, side * hopeless) is none {
     hopeless /= 2.0
   }
@@ -140,13 +147,13 @@ fn becomes_exact(
 fn looks_level(feedback: Feedback, disturbance: Disturbance, survey: Survey) -> Bool {
   if feedback.is_two_way { return false }
 
-  further = 2.0 * survey.best_at + F64(1.1).copysign(survey.best_at)
+  further = 2.0 * survey.best_at + first_distance.copysign(survey.best_at)
   peak_at(feedback, disturbance, further) is some(other) and is_tied(disturbance, survey, other)
 }
 
 // Whether this carryover is as likely as the best, but for rounding.
 fn is_tied(disturbance: Disturbance, survey: Survey, other: Peak) -> Bool {
-  blur = disturbance.blur(disturbance.try_at(other.strength))
-  rounding = 2.0 * F64(disturbance.place_count) * blur.log1p()
+  share = disturbance.rounding_share(disturbance.try_at(other.strength))
+  rounding = 2.0 * F64(disturbance.place_count) * share.log1p()
   other.log_likelihood.value + rounding > survey.best.value - survey.tie
 }

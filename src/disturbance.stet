@@ -8,7 +8,7 @@ import math
 import ./ceiling { Probe }
 import ./jet { Jet }
 import ./least_squares { Basis, Solution, length, minus_multiple }
-import ./likelihood { Noise }
+import ./likelihood { Noise, first_distance }
 
 // A sum may be off by this much of all its terms.
 const rounding = 1e-15
@@ -44,7 +44,11 @@ pub fn Disturbance.new(
   residuals = basis.solve(outcome).residuals
   var space = copy basis, columns = List<Column>()
   space.force(residuals)
+
+  // The columns themselves take the first `count` axes. Each lag may add one more, and after those
+  // each column has an axis for its speck.
   count = space.size()
+  first_speck = 2 * count
   for k, column in basis.axes + [copy residuals] {
     var padded = Column {
       own: List.filled(k, 0.0) + [if k < basis.size() { 1.0 } else { length(residuals) }],
@@ -53,12 +57,12 @@ pub fn Disturbance.new(
       gross_lagged: length(lag(column.map(item => item.abs()))),
     }
 
-    padded.own.grow_to(3 * count, 0.0)
-    padded.lagged.grow_to(3 * count, 0.0)
+    padded.own.grow_to(first_speck + count, 0.0)
+    padded.lagged.grow_to(first_speck + count, 0.0)
 
     // At a limit of the range the filter can wipe out a column, as it does the intercept's at 1. A
     // speck along an axis of its own, smaller than any rounding, keeps every division defined.
-    padded.own[2 * count + k] = padded.length * rounding / 100.0
+    padded.own[first_speck + k] = padded.length * rounding / 100.0
     columns.push(padded)
   }
 
@@ -90,7 +94,7 @@ fn Column.gross_length(self, carryover: F64) -> F64 { @length + carryover.abs() 
 // Where influence can't come back, the range has no end. But far enough out on either side, the
 // filter blends the columns until only rounding tells them apart. Returns that distance from 0.
 pub fn Disturbance.horizon(self, side: F64) -> F64 {
-  var distance = 1.1
+  var distance = first_distance
   while distance < 1.0 / rounding and @keeps_apart(side * distance) { distance *= 2.0 }
   distance
 }
@@ -101,7 +105,7 @@ fn Disturbance.keeps_apart(self, carryover: F64) -> Bool {
     if not basis.add_sums(axis.filtered(carryover), [axis.gross_length(carryover)]) { return false }
   }
 
-  @blur(@try_at(carryover)) < 1.0
+  @rounding_share(@try_at(carryover)) < 1.0
 }
 
 // The length that the noise levels off at, if the range is endless and the noise doesn't grow with
@@ -194,8 +198,8 @@ fn Disturbance.turn(self, filtered: Basis, column: [F64]) -> List<F64> {
   filtered.mix_with_products(@axes.map(axis => math.dot(axis.lagged, column)))
 }
 
-// How much of the noise's length could be rounding, at the least, within `radius` of the trial.
-pub fn Disturbance.blur(self, trial: Trial, radius: F64 = 0.0) -> F64 {
+// What share of the noise's length could be rounding, at the least, within `radius` of the trial.
+pub fn Disturbance.rounding_share(self, trial: Trial, radius: F64 = 0.0) -> F64 {
   nearest = max(0.0, trial.carryover.abs() - radius)
   var terms = @residuals.gross_length(nearest), change = 0.0
   for k, axis in @axes {
@@ -243,14 +247,14 @@ pub fn Disturbance.find_under(self, bar: Jet, start: F64, end: F64) -> F64? {
     if middle == near or middle == far or here.highest_within(radius) <= 0.0 { continue }
 
     trial = @try_at(middle)
-    noise_length = trial.squares.value.sqrt() * (1.0 + 2.0 * @blur(trial))
+    noise_length = trial.squares.value.sqrt() * (1.0 + 2.0 * @rounding_share(trial))
     if noise_length < here.value * (1.0 + margin) { return middle }
 
     // A floor has its trial's rounding, which would hide a dip that's far nearer to 0.
     is_narrow = middle.abs() <= widest * max(1.0, middle.abs() - radius)
     if is_narrow and @floor(trial, radius) is some(floor) {
-      doubt = 1.0 + 2.0 * @blur(trial, radius)
-      excess = here.square_within(radius) - floor * (doubt * doubt)
+      inflation = 1.0 + 2.0 * @rounding_share(trial, radius)
+      excess = here.square_within(radius) - floor * (inflation * inflation)
       if excess.highest_within(radius) <= 0.0 { continue }
     }
 
@@ -265,8 +269,8 @@ pub fn Disturbance.find_under(self, bar: Jet, start: F64, end: F64) -> F64? {
 pub Disturbance is Noise {
   fn log_likelihood(self, carryover: F64, log_determinant: Jet) -> Jet {
     trial = @try_at(carryover)
-    doubt = 1.0 + @blur(trial)
-    variance = trial.squares * (doubt * doubt / F64(@place_count))
+    inflation = 1.0 + @rounding_share(trial)
+    variance = trial.squares * (inflation * inflation / F64(@place_count))
     log_determinant + likelihood.of_noise(variance, @place_count)
   }
 

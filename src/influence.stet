@@ -45,13 +45,13 @@ pub Misfit is Noise {
   }
 }
 
-// The caller's own rounding may change the noise by `doubt` of its length.
-pub fn maximize(feedback: Feedback, misfit: Misfit, doubt: F64) -> Peak fails Problem {
+// The caller's own rounding may change the noise by `input_rounding` of its length.
+pub fn maximize(feedback: Feedback, misfit: Misfit, input_rounding: F64) -> Peak fails Problem {
   reach = reach(feedback, misfit)
   if feedback.is_two_way { return likelihood.climb(feedback, misfit, 0.0, reach) }
 
   origin = ceiling.probe(feedback, 0.0) else panic("0 is always in range")
-  var survey = Survey(misfit, origin, misfit.place_count, doubt)
+  var survey = Survey(misfit, origin, misfit.place_count, input_rounding)
 
   // Above 0 the determinant only falls, so there's a peak there only if the noise falls too.
   if misfit.least_at > 0.0 {

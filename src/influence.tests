@@ -19,7 +19,7 @@ test "the search agrees with trying every thousandth" (seed: u32) {
 
   tries = List.filled_by(2_001, at => F64(at - 1_000) / 1_000.0)
   best = tries.max_by(influence => ring_likelihood(misfit, influence)) else panic("it isn't empty")
-  peak = maximize(one_way_ring(misfit.place_count), misfit, doubt: 0.0) catch problem {
+  peak = maximize(one_way_ring(misfit.place_count), misfit, input_rounding: 0.0) catch problem {
     expect problem == :runaway_influence and best == -1.0
     return
   }
@@ -70,7 +70,7 @@ test "the search finds the highest peak of several loops, however narrow" (seed:
 
     heights =
       List.filled_by(2_000, at => loops_likelihood(loops, misfit, F64(at - 1_000) / 1_000.0))
-    peak = maximize(feedback, misfit, doubt: 0.0) catch problem {
+    peak = maximize(feedback, misfit, input_rounding: 0.0) catch problem {
       expect problem == :runaway_influence and heights.all(height => height <= heights[0])
       continue
     }
@@ -83,18 +83,18 @@ test "the search finds the highest peak of several loops, however narrow" (seed:
 test "a peak isn't the answer if the likelihood is higher at the edge" {
   misfit = Misfit { place_count: 3, least: 4.0, least_at: 0.2, growth: 1.0 }
   expect likelihood.climb(one_way_ring(3), misfit, 0.0, 1.1).strength > 0.0
-  expect maximize(one_way_ring(3), misfit, doubt: 0.0) fails :runaway_influence
+  expect maximize(one_way_ring(3), misfit, input_rounding: 0.0) fails :runaway_influence
 }
 
 test "a very sharp peak is found, even beside the edge" {
   least_at = each(-0.999_999, -0.3, 0.0, 0.999_999)
   misfit = Misfit { place_count: 100, least: each(1e-22, 1e-16), least_at, growth: 1.0 }
-  expect maximize(one_way_ring(100), misfit, doubt: 0.0).strength.is_near(least_at, 1e-11)
+  expect maximize(one_way_ring(100), misfit, input_rounding: 0.0).strength.is_near(least_at, 1e-11)
 }
 
 test "where echoes always fade, the search reaches a peak however far off it is" {
   chain = Feedback(Neighbors.directed(2, [Link { from: 0, to: 1 }]))
   least_at = each(-1e6, -3.0, 1.2, 500.0)
   misfit = Misfit { place_count: 2, least: each(1e-6, 1.0), least_at, growth: each(1e-3, 1e3) }
-  expect maximize(chain, misfit, doubt: 0.0).strength.is_near(least_at, 1e-5)
+  expect maximize(chain, misfit, input_rounding: 0.0).strength.is_near(least_at, 1e-5)
 }

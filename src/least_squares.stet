@@ -42,7 +42,7 @@ pub fn Basis.exact_length(self, column: [F64]) -> F64 {
 }
 
 // What share of a column's residuals could be from the last few digits of the numbers behind them.
-pub fn Basis.doubt(self, column: [F64]) -> F64 {
+pub fn Basis.input_rounding(self, column: [F64]) -> F64 {
   4.0 * F64.epsilon() * @gross_of_residuals(column) / length(@project(column).1)
 }
 

@@ -14,10 +14,15 @@ import ./problem { Problem }
 const precision = 1e-7
 
 // Rounding may seem to move a peak by this share of its strength.
-const blur = 1e-12
+const peak_rounding = 1e-12
 
 // Two log likelihoods are tied if they differ by less than this much for each place.
 const negligible = 1e-12
+
+// How far from 0 a search looks first, before it doubles that. With averaged weights most ranges
+// end at 1, so one try a little further out is often enough. At 1 itself the determinant is 0 and
+// the error model loses its intercept, so rounding would decide what a try there showed.
+pub const first_distance = 1.1
 
 // What a search needs to know of a model.
 pub trait Noise {
@@ -37,8 +42,7 @@ pub fn of_noise(variance: Jet, place_count: Size) -> Jet {
 
 // Returns a distance from 0 that's hopeless or out of range, on the side with this sign.
 pub fn reach_toward(feedback: Feedback, side: F64, hopeless: F64) -> F64 {
-  // Averaged weights stop fading at 1, so the first try is often enough.
-  var distance = 1.1
+  var distance = first_distance
   while distance < hopeless and feedback.factor(side * distance) is not none { distance *= 2.0 }
   distance
 }
@@ -54,11 +58,16 @@ pub type Survey {
 // Strengths that haven't been ruled out. With no outer probe, they go on to the edge.
 type Stretch { inner: Frozen<Probe>, outer: Frozen<Probe>? }
 
-// The caller's own rounding may change the noise by `doubt` of its length.
-pub fn Survey.new(noise: any Noise, origin: Probe, place_count: Size, doubt: F64) -> Survey {
+// The caller's own rounding may change the noise by `input_rounding` of its length.
+pub fn Survey.new(
+  noise: any Noise,
+  origin: Probe,
+  place_count: Size,
+  input_rounding: F64,
+) -> Survey {
   Survey {
     best: noise.log_likelihood(0.0, origin.log_determinant),
-    tie: max(negligible, doubt) * F64(place_count),
+    tie: max(negligible, input_rounding) * F64(place_count),
   }
 }
 
@@ -86,14 +95,14 @@ pub fn Survey.cover(
   stretches.push_back(Stretch { inner: Frozen.of(origin), outer: none })
   while stretches.pop_front() is some(Stretch { inner, outer }) {
     (near, far) = (inner.strength, outer?.strength else end)
-    is_in_doubt = if outer is some(other) {
+    may_hold_better = if outer is some(other) {
       noise.may_exceed(@best.value + @tie, inner, inner.ceiling_toward(feedback, other), far)
         and noise.may_exceed(@best.value + @tie, other, other.ceiling_toward(feedback, inner), near)
     } else {
       noise.may_exceed(@best.value - @tie, inner, inner.ceiling_beyond(feedback, far), far)
     }
 
-    if not is_in_doubt { continue }
+    if not may_hold_better { continue }
 
     (low, high) = (min(near, far), max(near, far))
     var strength = step_between(low, high, @best_at, @best)
@@ -141,7 +150,10 @@ pub fn climb(feedback: Feedback, noise: any Noise, start: F64, reach: F64) -> Pe
   // The range may have closed in on a peak that's too sharp for its slope to round to 0.
   last = take latest else fail :runaway_influence
   Jet { slope, curvature, .. } = last.log_likelihood
-  if not (slope.abs() < -curvature * blur * last.strength.abs()) { fail :runaway_influence }
+  if not (slope.abs() < -curvature * peak_rounding * last.strength.abs()) {
+    fail :runaway_influence
+  }
+
   last
 }
 

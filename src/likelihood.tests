@@ -45,7 +45,7 @@ test "a survey gets to the edge in a few dozen tries, whatever the weights and t
   beyond = -reach_toward(feedback, -1.0, F64.infinity())
   misfit = Misfit { place_count: count, least: rng.float(), least_at: beyond, growth: 1.0 }
   origin = ceiling.probe(feedback, 0.0) else panic("0 is always in range")
-  var survey = Survey(misfit, origin, count, doubt: 0.0)
+  var survey = Survey(misfit, origin, count, input_rounding: 0.0)
   _ = survey.cover(feedback, Counted { misfit }, origin, beyond)
   expect Tries.add.calls.size <= 100
 }

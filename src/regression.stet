@@ -259,8 +259,12 @@ fn solve_error(basis: Basis, neighbors: Neighbors, weight_unit: F64, outcome: [F
     feedback.is_endless(),
     column => lag(neighbors, weight_unit, column),
   )
-  peak =
-    carryover.maximize(feedback, disturbance, basis.exact_length(outcome), basis.doubt(outcome))
+  peak = carryover.maximize(
+    feedback,
+    disturbance,
+    basis.exact_length(outcome),
+    basis.input_rounding(outcome),
+  )
 
   trial = disturbance.try_at(peak.strength)
   shifts = trial.shifts.map(shift => shift.value)
@@ -300,7 +304,7 @@ fn solve_lag(take basis: Basis, neighbors: Neighbors, weight_unit: F64, outcome:
 
   misfit = Misfit { place_count: outcome.size, least: math.dot(closest, closest), least_at, growth }
   feedback = Feedback(neighbors)
-  peak = influence.maximize(feedback, misfit, basis.doubt(outcome))
+  peak = influence.maximize(feedback, misfit, basis.input_rounding(outcome))
   strength = Jet.variable(peak.strength)
   Solved {
     strength: strength_at(peak),
@@ -322,7 +326,7 @@ fn strength_at(peak: Peak) -> Estimate {
 
 // Estimates a sum of some columns' coefficients, each times a factor that may depend on the
 // strength. By the delta method, its error has two independent parts: the noise at a known
-// strength, and the doubt about the strength.
+// strength, and the strength's own error.
 fn Solved.estimate(self, terms: [(Size, Jet)]) -> Estimate {
   var sum = Jet(0), weights = List.filled(@coefficients.size, 0.0)
   for (column, factor) in terms {
