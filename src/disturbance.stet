@@ -159,6 +159,8 @@ pub type Trial {
   refit: List<F64>,
 }
 
+pub fn Trial.noise_length(self) -> F64 { @squares.value.sqrt() }
+
 pub fn Disturbance.try_at(self, carryover: F64) -> Trial {
   var basis = Basis()
   for axis in @axes { basis.force(axis.filtered(carryover)) }
@@ -207,7 +209,7 @@ pub fn Disturbance.rounding_share(self, trial: Trial, radius: F64 = 0.0) -> F64 
     change += trial.shifts[k].slope.abs() * axis.gross_length(nearest) * radius
   }
 
-  longest = trial.squares.value.sqrt() + radius * length(trial.drift)
+  longest = trial.noise_length() + radius * length(trial.drift)
   rounding * terms / (1.0 + change / terms) / longest
 }
 
@@ -217,7 +219,7 @@ pub fn Disturbance.rounding_share(self, trial: Trial, radius: F64 = 0.0) -> F64 
 // shifts are. This takes for v a series in the distance from the trial. It starts with the noise
 // and its drift, and each later term turns the one before. It diverges if a narrow dip is in reach.
 fn Disturbance.floor(self, trial: Trial, radius: F64) -> Jet? {
-  noise_length = trial.squares.value.sqrt()
+  noise_length = trial.noise_length()
   largest = noise_length + radius * length(trial.drift)
   var term = copy trial.drift, along_refit = 0.0, lengths = 0.0
   for _ in 0..most_terms {
@@ -247,7 +249,7 @@ pub fn Disturbance.find_under(self, bar: Jet, start: F64, end: F64) -> F64? {
     if middle == near or middle == far or here.highest_within(radius) <= 0.0 { continue }
 
     trial = @try_at(middle)
-    noise_length = trial.squares.value.sqrt() * (1.0 + 2.0 * @rounding_share(trial))
+    noise_length = trial.noise_length() * (1.0 + 2.0 * @rounding_share(trial))
     if noise_length < here.value * (1.0 + margin) { return middle }
 
     // A floor has its trial's rounding, which would hide a dip that's far nearer to 0.

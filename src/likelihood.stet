@@ -50,7 +50,7 @@ pub fn reach_toward(feedback: Feedback, side: F64, hopeless: F64) -> F64 {
 // The most likely strength so far, and the log likelihood at any edge that wasn't ruled out.
 pub type Survey {
   pub readonly best_at: F64 = 0.0,
-  pub readonly best: Jet,
+  best: Jet,
   at_edge: F64 = -F64.infinity(),
   pub readonly tie: F64,
 }
@@ -71,12 +71,11 @@ pub fn Survey.new(
   }
 }
 
-// Whether the best is no better than the edge. A climb couldn't tell, since the edge may be level.
-pub fn Survey.is_runaway(self) -> Bool { @at_edge > @best.value - @tie }
+// Whether the best fails to beat this log likelihood.
+pub fn Survey.ties(self, height: F64) -> Bool { height > @best.value - @tie }
 
-pub fn Survey.note_edge(edit self, log_likelihood: Jet) {
-  @at_edge = max(@at_edge, log_likelihood.value)
-}
+// Whether the best is no better than the edge. A climb couldn't tell, since the edge may be level.
+pub fn Survey.is_runaway(self) -> Bool { @ties(@at_edge) }
 
 pub fn Survey.offer(edit self, strength: F64, log_likelihood: Jet) {
   if log_likelihood.value > @best.value { (@best_at, @best) = (strength, log_likelihood) }
@@ -112,7 +111,7 @@ pub fn Survey.cover(
 
     if not (low < strength < high) {
       if outer is none {
-        @note_edge(noise.log_likelihood(near, inner.log_determinant))
+        @at_edge = max(@at_edge, noise.log_likelihood(near, inner.log_determinant).value)
       }
     } else if take ceiling.probe(feedback, strength) is some(probe) {
       @offer(strength, noise.log_likelihood(strength, probe.log_determinant))
