@@ -9,6 +9,7 @@ import random { Rng }
 import ./src/comparison
 import ./src/correction
 import ./src/evidence
+import ./src/fit
 import ./src/grid
 import ./src/local
 import ./src/neighbors
@@ -90,10 +91,10 @@ pub fn local(
   local.label_places(relation, values, edit rng, options, watch_list)
 }
 
-pub type Fit = regression.Fit
-pub type Model = regression.Model
-pub type Effects = regression.Effects
-pub type Estimate = regression.Estimate
+pub type Fit = fit.Fit
+pub type Model = fit.Model
+pub type Effects = fit.Effects
+pub type Estimate = fit.Estimate
 
 // Fits a regression, by default one in which neighbors influence one another. Each predictor is a
 // list with a number for every place. An intercept is added for you.

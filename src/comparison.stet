@@ -1,7 +1,8 @@
 // Fits every model, and chooses among them by the Bayesian information criterion (Schwarz).
+import ./fit { Fit, Model }
 import ./neighbors { Neighbors }
 import ./problem { Problem }
-import ./regression { Fit, Model }
+import ./regression
 import ./residual_test { ResidualTest }
 
 // A BIC that's within this of the lowest ties with it.

@@ -5,10 +5,11 @@
 // normal noise, r is as likely to point one way as any other that's perpendicular to the
 // predictors. So the moments are those of U's eigenvalues in those directions.
 import math { ExactSum }
+import ./fit { Estimate }
 import ./neighbors { Neighbors }
 import ./overall
 import ./problem { Problem }
-import ./regression { Estimate }
+import ./regression
 import ./values { scale, standardize }
 
 // The score can't vary if those eigenvalues differ by no more than this much of U's size.
