@@ -3,7 +3,7 @@ import ./fit { Model }
 import ./least_squares { Basis }
 import ./neighbors { Neighbors }
 import ./problem { Problem }
-import ./values { are_all_equal, check, scale }
+import ./values { Scaled, are_all_equal, check, scale }
 
 pub const intercept_column = 0
 
@@ -41,7 +41,7 @@ pub fn Design.new(
 
   claim if succeeds { (result.isolated is not none) == neighbors.has_isolated() }
 
-  var basis = Basis(), found = List<Columns>()
+  var basis = Basis()
   if not basis.add(List.filled(neighbors.place_count(), 1.0)) { panic("there are no places") }
 
   // To W, an isolated place looks like one whose neighbors are all 0. Without an intercept of its
@@ -54,10 +54,29 @@ pub fn Design.new(
     if not basis.add(marks) { panic("no place has a neighbor") }
   }
 
+  found = add_predictors(edit basis, neighbors, weight_unit, predictors, model)
+  Design { basis, predictors: found, isolated }
+}
+
+// Refuses the first predictor that's a mix of the columns before it, or in Durbin, whose lag is.
+// With isolated places, Durbin first names the one that the other models refuse, if there is one.
+fn add_predictors(
+  edit basis: Basis,
+  neighbors: Neighbors,
+  weight_unit: F64,
+  predictors: [List<F64>],
+  model: Model,
+) -> List<Columns> fails Problem {
+  if model is :durbin and neighbors.has_isolated() {
+    var without_lags = copy basis
+    for index, predictor in predictors { _ = add_own(edit without_lags, predictor, index) }
+  }
+
+  var found = List<Columns>()
   for index, predictor in predictors {
-    scaled = scale(predictor)
-    var columns = Columns { own: basis.size(), neighbors: none, exponent: scaled.exponent }
-    if not basis.add(scaled.items) { fail :redundant_predictor(index) }
+    own = basis.size()
+    scaled = add_own(edit basis, predictor, index)
+    var columns = Columns { own, neighbors: none, exponent: scaled.exponent }
     if model is :durbin {
       columns.neighbors = basis.size()
       if not add_lag(edit basis, neighbors, weight_unit, scaled.items) {
@@ -68,7 +87,14 @@ pub fn Design.new(
     found.push(columns)
   }
 
-  Design { basis, predictors: found, isolated }
+  found
+}
+
+// Adds the column that a predictor has in every model, and returns it.
+fn add_own(edit basis: Basis, predictor: [F64], index: Size) -> Scaled fails Problem {
+  scaled = scale(predictor)
+  if not basis.add(scaled.items) { fail :redundant_predictor(index) }
+  scaled
 }
 
 // Multiplies a column by W.

@@ -34,12 +34,6 @@ pub fn fit(neighbors: Neighbors, values: [F64], predictors: [List<F64>], model: 
   check_data(neighbors, values, predictors, model)
   weight_unit = neighbors.weight_unit()
   outcome = scale(values)
-
-  // With isolated places, Durbin names the predictor that the other models do, if there is one.
-  if model is :durbin and neighbors.has_isolated() {
-    _ = Design(neighbors, weight_unit, predictors, :ordinary)
-  }
-
   design = Design(neighbors, weight_unit, predictors, model)
   solved = match model {
     :ordinary => solve_ordinary(design.basis, outcome.items)
