@@ -78,12 +78,13 @@ fn label_watched(
   claim result.is_about(neighbors, values) and result.follows_counts(options)
   claim result.is_settled(options)
   claim every number, place in result.places {
-    (place.evidence is not none) == (watched[number] and not neighbors.is_isolated(number))
+    (place.evidence is not none) == is_tested(number, watched, neighbors)
   }
 
   claim never panics except [too_many_reshuffles]
 
   standard = standardize(values)
+  setting = Setting { neighbors, standard, watched }
 
   // A place with no evidence is neither reshuffled nor counted in the correction.
   var all = List.filled_by(values.size, place => {
@@ -96,16 +97,12 @@ fn label_watched(
   // for the places in doubt, whose p-values fall until they're complete or they pass.
   var limit = options.reshuffles, cutoff = 0.0
   loop {
-    invariant are_sound(all, 0, neighbors, standard, options.enough_matches)
-    invariant every place in 0..all.size {
-      (all[place] is not none) == (watched[place] and not neighbors.is_isolated(place))
-    }
-
+    invariant setting.are_sound(all, 0, options.enough_matches)
     invariant (cutoff == 0.0 and limit == options.reshuffles)
       or all.all(one => has_had(one, options.reshuffles, options.enough_matches))
 
     round = Round { seed: rng.next(), limit, cutoff, enough_matches: options.enough_matches }
-    reshuffle_all(edit all, neighbors, standard, round)
+    reshuffle_all(edit all, setting, round)
     found = judge(all, neighbors, options)
     cutoff = found.cutoff
     if not all.any(one => one is some(seen) and is_in_doubt(seen, cutoff, options.enough_matches)) {
@@ -119,6 +116,10 @@ fn label_watched(
 // It would take years to get here.
 pub fn too_many_reshuffles() -> never { panic("a place is still in doubt after 2^55 reshuffles") }
 
+// What stays the same from one round to the next.
+type Setting { neighbors: read Neighbors, standard: [F64], watched: [Bool] }
+  claim @standard.size == @neighbors.place_count() and @watched.size == @standard.size
+
 // `cutoff` is the previous round's, or 0 in the first. P-values only fall, so it only rises.
 data Round { seed: u64, limit: Size, cutoff: F64, enough_matches: Size }
 
@@ -126,42 +127,37 @@ fn is_in_doubt(seen: Evidence, cutoff: F64, enough_matches: Size) -> Bool {
   seen.p_value > cutoff and not seen.is_complete(enough_matches)
 }
 
-fn reshuffle_all(edit all: [Evidence?], neighbors: Neighbors, standard: [F64], round: Round) {
-  proved require are_sound(all, 0, neighbors, standard, round.enough_matches)
-  proved require standard.size == neighbors.place_count() and all.size == standard.size
+fn reshuffle_all(edit all: [Evidence?], setting: Setting, round: Round) {
+  proved require setting.are_sound(all, 0, round.enough_matches)
+  proved require all.size == setting.standard.size
 
   claim never panics
-  claim are_sound(all, 0, neighbors, standard, round.enough_matches)
-  claim every place in 0..all.size { round.leads((old all)[place], all[place]) }
+  claim setting.are_sound(all, 0, round.enough_matches)
+  claim every place in 0..all.size { round.adds_reshuffles((old all)[place], all[place]) }
 
   all.parallel_chunks(all.size / batch_count + 1, (start, edit batch) => {
     invariant every place in 0..all.size {
-      is_sound(all[place], place, neighbors, standard, round.enough_matches)
+      setting.is_sound(all[place], place, round.enough_matches)
     }
 
     invariant every place in start..all.size { identical(all[place], (old all)[place]) }
 
-    reshuffle_batch(edit batch, start, neighbors, standard, round)
+    reshuffle_batch(edit batch, start, setting, round)
   })
 }
 
-fn reshuffle_batch(
-  edit batch: [Evidence?],
-  start: Int,
-  neighbors: Neighbors,
-  standard: [F64],
-  round: Round,
-) {
-  proved require are_sound(batch, start, neighbors, standard, round.enough_matches)
-  proved require standard.size == neighbors.place_count() and standard.size >= 1
+fn reshuffle_batch(edit batch: [Evidence?], start: Int, setting: Setting, round: Round) {
+  proved require setting.are_sound(batch, start, round.enough_matches)
+  proved require setting.standard.size >= 1
 
   claim never panics
-  claim are_sound(batch, start, neighbors, standard, round.enough_matches)
-  claim every at in 0..batch.size { round.leads((old batch)[at], batch[at]) }
+  claim setting.are_sound(batch, start, round.enough_matches)
+  claim every at in 0..batch.size { round.adds_reshuffles((old batch)[at], batch[at]) }
 
+  (neighbors, standard) = (setting.neighbors, setting.standard)
   var rng = random.stream(round.seed, start), deck = Deck(standard.size)
   for at in 0..batch.size {
-    invariant are_sound(batch, start, neighbors, standard, round.enough_matches)
+    invariant setting.are_sound(batch, start, round.enough_matches)
 
     edit seen = batch[at] else continue
     place = start + at
@@ -183,7 +179,7 @@ fn reshuffle_place(
 
   claim never panics
   claim seen.describes(place, row, standard) and seen.follows_counts(round.enough_matches)
-  claim round.leads(old seen, seen)
+  claim round.adds_reshuffles(old seen, seen)
   claim deck.place_count() == standard.size
 
   // The place that's held is the one that the evidence describes.
@@ -370,38 +366,28 @@ spec fn has_had(one: Evidence?, least: Size, enough_matches: Size) -> Bool {
   seen.matches >= enough_matches or seen.is_at_mean() or seen.reshuffles >= least
 }
 
-// A round takes no evidence or reshuffles away, and the first gives every tested place its due.
-spec fn Round.leads(self, before: Evidence?, after: Evidence?) -> Bool {
-  (before is none) == (after is none)
-    and (if @cutoff == 0.0 { has_had(after, @limit, @enough_matches) })
-    and every least: Size {
-      if has_had(before, least, @enough_matches) { has_had(after, least, @enough_matches) }
-    }
-}
-
-// This is the evidence so far for the places from `start` on.
-spec fn are_sound(
-  batch: [Evidence?],
-  start: Int,
-  neighbors: Neighbors,
-  standard: [F64],
-  enough_matches: Size,
-) -> Bool {
-  every at in 0..batch.size {
-    is_sound(batch[at], start + at, neighbors, standard, enough_matches)
+// A round takes no reshuffles away, and the first gives every tested place its due.
+spec fn Round.adds_reshuffles(self, before: Evidence?, after: Evidence?) -> Bool {
+  (if @cutoff == 0.0 { has_had(after, @limit, @enough_matches) }) and every least: Size {
+    if has_had(before, least, @enough_matches) { has_had(after, least, @enough_matches) }
   }
 }
 
-spec fn is_sound(
-  one: Evidence?,
-  place: Int,
-  neighbors: Neighbors,
-  standard: [F64],
-  enough_matches: Size,
-) -> Bool {
-  row = neighbors.rows.get(place) else return false
-  seen = one else return true
-  not row.members.is_empty()
-    and seen.describes(place, row, standard)
-    and seen.follows_counts(enough_matches)
+// These are the places that have evidence, before and after every round.
+spec fn is_tested(place: Int, watched: [Bool], neighbors: Neighbors) -> Bool {
+  watched[place] and not neighbors.is_isolated(place)
+}
+
+// This is the evidence so far for the places from `start` on.
+spec fn Setting.are_sound(self, batch: [Evidence?], start: Int, enough_matches: Size) -> Bool {
+  every at in 0..batch.size { @is_sound(batch[at], start + at, enough_matches) }
+}
+
+// The place has evidence exactly if it's tested, and that evidence is its own.
+spec fn Setting.is_sound(self, one: Evidence?, place: Int, enough_matches: Size) -> Bool {
+  row = @neighbors.rows.get(place) else return false
+  (one is not none) == is_tested(place, @watched, @neighbors)
+    and if one is some(seen) {
+      seen.describes(place, row, @standard) and seen.follows_counts(enough_matches)
+    }
 }
