@@ -1,7 +1,8 @@
 // Times `fit` on networks with hubs. Their factors are about as sparse as those of a plain row of
-// places, so it exits with 1 if one takes far longer than the row.
+// places, so it fails if one takes far longer than the row.
 import moran { Link, Neighbors, Weighting }
-import random
+import random { Rng }
+import ./timing { report, time }
 
 const place_count = 200_000
 
@@ -11,22 +12,18 @@ type Rim = apart | in_pairs | in_a_row
 // With one-way weights, a link has another weight on its way back, so the search has more to do.
 type Weights = mutual | one_way(Weighting)
 
-fn main() -> u8 {
-  var is_slow = false
+fn main() {
   for weights in [Weights.mutual, :one_way(:average), :one_way(:as_given)] {
     row = time_fit(moran.grid_links(1, place_count), weights)
-    Console.print("{weights}, a row: {row}")
+    report("{weights}, a row", row)
 
     for rim in Rim.all {
       for hub_count in [1, 3] {
         took = time_fit(links_around(hub_count, rim), weights)
-        Console.print("hubs: {hub_count}, others: {rim.name}, time: {took}")
-        if took > row * 25 { is_slow = true }
+        report("hubs: {hub_count}, others: {rim.name}", took, limit: row * 25)
       }
     }
   }
-
-  u8(Int(is_slow))
 }
 
 // The first places are the hubs. Every other place is linked to the first, and to some of the rest.
@@ -48,8 +45,11 @@ fn links_around(hub_count: Size, rim: Rim) -> List<Link> {
 fn time_fit(links: [Link], weights: Weights) -> Duration {
   var rng = random.new(2)
   values = List.filled_by(place_count, _ => rng.normal())
-  start = Clock.monotonic()
-  neighbors = match weights {
+  time(() => moran.fit(neighbors_of(links, weights, edit rng), values, [])).took
+}
+
+fn neighbors_of(links: [Link], weights: Weights, edit rng: Rng) -> Neighbors {
+  match weights {
     :mutual => Neighbors.mutual(place_count, links)
     :one_way(weighting) => {
       there = links.filter(link => link.from > link.to)
@@ -57,7 +57,4 @@ fn time_fit(links: [Link], weights: Weights) -> Duration {
       Neighbors.directed(place_count, there + back, weighting)
     }
   }
-
-  _ = moran.fit(neighbors, values, [])
-  Clock.monotonic() - start
 }

@@ -2,23 +2,22 @@
 // as soon as one is too slow, or isn't a refusal.
 import moran { Link, Model, Neighbors, Problem }
 import random
+import ./timing { report, time }
 
 type Order = largest_first | smallest_first
 
 data Trade { neighbors: Neighbors, growth: List<F64>, rain: List<F64> }
 
-data TooSlow { limit: Duration }
-
 fn main() {
   for order in Order.all {
     small = trade(200, 177, order)
-    time("200 countries, {order.name}, lag", 2s, () => small.runs_away(:lag))
-    time("200 countries, {order.name}, comparison", 5s, () => {
+    time_refusal("200 countries, {order.name}, lag", 2s, () => small.runs_away(:lag))
+    time_refusal("200 countries, {order.name}, comparison", 5s, () => {
       moran.compare(small.neighbors, small.growth, [small.rain]).chosen is none
     })
 
     large = trade(500, 30, order)
-    time("500 countries, {order.name}, lag", 10s, () => large.runs_away(:lag))
+    time_refusal("500 countries, {order.name}, lag", 10s, () => large.runs_away(:lag))
   }
 }
 
@@ -54,10 +53,8 @@ fn Trade.runs_away(self, model: Model) -> Bool {
   false
 }
 
-fn time(title: Str, limit: Duration, is_refused: fn() -> Bool fails Problem) {
-  start = Clock.monotonic()
-  if not is_refused() { panic("it should have been refused") }
-  took = Clock.monotonic() - start
-  Console.print("{title}: {took}")
-  if took > limit { fail TooSlow { limit } }
+fn time_refusal(title: Str, limit: Duration, is_refused: fn() -> Bool fails Problem) {
+  refusal = time(is_refused)
+  if not refusal.answer { panic("it should have been refused") }
+  report(title, refusal.took, limit)
 }
