@@ -61,6 +61,14 @@ pub fn compare(neighbors: Neighbors, values: [F64], predictors: [List<F64>]) -> 
     outcome: outcome_of(neighbors, values, predictors, model),
   })
 
+  with_choice(tested, candidates)
+}
+
+// This is apart from `compare` so that its proof doesn't have to look into the fits.
+fn with_choice(tested: ResidualTest, take candidates: List<Candidate>) -> Comparison {
+  claim identical(result.candidates, candidates)
+  claim if result.is_in_order() { result.is_well_chosen() }
+
   Comparison {
     residual_test: tested,
     chosen: choose(candidates).map(at => candidates[at].model),
