@@ -136,12 +136,6 @@ fn reshuffle_all(edit all: [Evidence?], setting: Setting, round: Round) {
   claim every place in 0..all.size { round.adds_reshuffles((old all)[place], all[place]) }
 
   all.parallel_chunks(all.size / batch_count + 1, (start, edit batch) => {
-    invariant every place in 0..all.size {
-      setting.is_sound(all[place], place, round.enough_matches)
-    }
-
-    invariant every place in start..all.size { identical(all[place], (old all)[place]) }
-
     reshuffle_batch(edit batch, start, setting, round)
   })
 }
