@@ -1,5 +1,8 @@
 # Notes
 
+## Open question
+- Does rule 10 allow rounding to choose between two equally likely carryovers that all but mirror each other? In one drawn study the peaks are at -3.6217 and 3.6218, and new units, zeros and numbering flip the answer's sign, because they widen what counts as a tie. Any way of breaking ties has such a border, so today's answers stand. tests/ties.tests has the study.
+
 ## Rules that must always hold
 1. Every place gets exactly one label. It's labeled and listed as isolated exactly when it has no neighbors, on a watch list or off it.
 2. A local reshuffle holds the place's own value fixed, and never deals it to a neighbor.

@@ -310,7 +310,7 @@ The influence stays below the first value above 0 at which the model has no sing
 - **A two-way map** is one where every link has a reverse of exactly the same weight, before any averaging. That's every `mutual` map, and a `directed` one that lists each link from both ends. There the influence stays above the first value below 0 at which the model has no single solution. For classes of 4 with averaged weights that's -3, and for classes of 30 it's -29. Such a map is never refused as runaway. But a fit that's exact inside this range or at one of its limits fails with `:no_noise`, and in the lag and Durbin models, so does one that's exact beyond them.
 - **On any other map,** it may go only as far below 0 as above, which is as far as its echoes fade. If no influence inside is more likely than that lower edge, `fit` fails with `:runaway_influence`.
 
-`fit` returns the most likely influence in the range, even where the likelihood has several peaks, as it can with one-way loops, and on any map for the error model. Log likelihoods within 1e-12 for each place count as tied, as do those that only the rounding of the values and predictors tells apart. A small map's shape can make two of the error model's peaks exactly as high as each other. Without loops the nearer to 0 is returned, and on any map the positive one of two that mirror each other. A higher peak can be missed in two places, each of which the search may take for the edge:
+`fit` returns the most likely influence in the range, even where the likelihood has several peaks, as it can with one-way loops, and on any map for the error model. Log likelihoods within 1e-12 for each place count as tied, as do those that only the rounding of the values and predictors tells apart. A small map's shape can make two of the error model's peaks exactly as high as each other. Without loops the nearer to 0 is returned, and on any map the positive one of two that mirror each other. If they all but mirror each other, rounding can still decide between them. A higher peak can be missed in two places, each of which the search may take for the edge:
 
 - On long one-way chains, beyond where the influence would multiply a change by more than a float can hold, about 1e308.
 - In the error model, beyond where the carryover magnifies rounding until it hides the noise or the differences between predictors. That takes one-way chains, or weights many orders of magnitude apart, and with averaged weights it's always more than 1 from 0. The search is coarser as it nears that point.

@@ -121,14 +121,19 @@ test "of two peaks that mirror each other, the positive one is returned" (seed: 
 
 // Places 0, 1 and the last are isolated. Place 2 follows the first two, and the rest follow the
 // first three. The likelihood often has two peaks here, and then they're equally high.
-test "on a map with twin peaks, the nearer to 0 is returned however it's stated" (seed: u32) {
-  var rng = random.new(seed), links = links_of([(2, 0), (2, 1)])
+fn twin_peaks(edit rng: Rng) -> Study {
+  var links = links_of([(2, 0), (2, 1)])
   size = rng.between(6, 12)
   for from in 3..size - 1 {
     links += links_of([(from, 0), (from, 1)]) + [Link { from, to: 2, weight: 3.0 * rng.float() }]
   }
 
-  study = Study { links, values: maps.noise(size, edit rng) }
+  Study { links, values: maps.noise(size, edit rng) }
+}
+
+test "on a map with twin peaks, the nearer to 0 is returned however it's stated" (seed: u32) {
+  var rng = random.new(seed)
+  study = twin_peaks(edit rng)
   strength = study.strength(:error) catch problem {
     expect problem == :runaway_influence
     return
@@ -160,6 +165,18 @@ fn peak_heights(plain: Plain, distance: F64) -> List<F64> {
   }
 
   peaks
+}
+
+// The test of twin peaks fails on this seed, which is NOTES.md's open question. The peaks are at
+// -3.6217 and 3.6218, so the first one's mirror image misses the second's height by about a tie.
+test "where twin peaks all but mirror each other, the answer is one of the two" {
+  var rng = random.new(3_379_248_837)
+  study = twin_peaks(edit rng)
+  (strength, restated) = (study.strength(:error), study.restated(1e3, edit rng).strength(:error))
+  expect strength.to_fixed(4) == "-3.6217" and restated.abs().to_fixed(4) == "3.6217"
+
+  plain = study.plain(:error)
+  expect plain.profile(restated).is_near(plain.profile(strength), 1e-10)
 }
 
 test "a slight peak far out is found in kelvins too" {
